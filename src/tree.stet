@@ -1,0 +1,95 @@
+// The shape of the tree: which groups and computers there are, and which group each is in.
+import unicode
+
+// An id stays with its group or computer through moves and renames, and is never used again.
+pub type Id = distinct Int
+
+pub const root = Id(0)
+
+pub type Kind = group | computer
+pub data Node { name: Text, kind: Kind, parent: Id?, depth: Size }
+
+pub type Tree { pub readonly nodes: Map<Id, Node>, next_id: Int }
+  claim @nodes.get(root) is some(top) and top.kind is :group and top.parent is none
+  claim every id, _ in @nodes { Int(id) < @next_id }
+  // Everything but the root is in a group that's one level higher. So there are no cycles, and
+  // nothing is cut off from the root.
+  claim every id, node in @nodes {
+    match node.parent {
+      none => id == root
+      some(parent) =>
+        @nodes.get(parent) is some(above) and above.kind is :group and node.depth == above.depth + 1
+    }
+  }
+
+pub table Problem | message: Str {
+  bad_name        | "A name can't be blank, have a / or a control character, or have a space at an end."
+  name_taken      | "That group already has a member with this name."
+  not_a_group     | "Only a group can have members."
+}
+
+// A slash would make a path ambiguous.
+fn check_name(name: Str) {
+  is_tidy = not name.is_empty() and unicode.trim(name) == name
+  if not is_tidy or name.has('/') or name.char_list().any(char => char.is_unsafe_to_print()) {
+    fail Problem.bad_name
+  }
+}
+
+pub fn Tree.new(root_name: Str) -> Tree {
+  check_name(root_name)
+  var nodes = Map<Id, Node>()
+  nodes[root] = Node { name: root_name, kind: :group, parent: none, depth: 0 }
+  Tree { nodes, next_id: 1 }
+}
+
+pub fn Tree.has(self, id: Id) -> Bool { @nodes.has(id) }
+
+pub fn Tree.parent(self, id: Id) -> Id? { @nodes.get(id)?.parent }
+
+pub fn Tree.is_computer(self, id: Id) -> Bool { @nodes.get(id)?.kind == :computer }
+
+// Returns the names from the root down, as in "Acme/Sales/pc-01".
+pub fn Tree.path(self, id: Id) -> Text {
+  node = @nodes[id]
+  if node.parent is some(parent) { "{@path(parent)}/{node.name}" } else { node.name }
+}
+
+// Names that differ only in case count as the same.
+pub fn Tree.member_named(self, group: Id, name: Str) -> Id? {
+  key = unicode.name_key(name)
+  for id, node in @nodes {
+    if node.parent == group and unicode.name_key(node.name) == key { return id }
+  }
+
+  none
+}
+
+// Returns every id in reading order: a group, then its subgroups' branches and then its computers,
+// each by name.
+pub fn Tree.outline(self) -> List<Id> {
+  var by_name = @nodes.keys()
+  by_name.sort_by(id => (@is_computer(id), unicode.name_key(@nodes[id].name)))
+  members = by_name.group_by(id => @parent(id))
+
+  var ordered = List<Id>(), waiting: List<Id> = [root]
+  while waiting.pop() is some(id) {
+    ordered.push(id)
+    if members.get(id) is some(below) { waiting.append(below.reversed()) }
+  }
+
+  ordered
+}
+
+pub fn Tree.add(edit self, parent: Id, name: Str, kind: Kind) -> Id {
+  require @has(parent)
+
+  check_name(name)
+  if @is_computer(parent) { fail Problem.not_a_group }
+  if @member_named(parent, name) is not none { fail Problem.name_taken }
+
+  id = Id(@next_id)
+  @nodes[id] = Node { name, kind, parent, depth: @nodes[parent].depth + 1 }
+  @next_id += 1
+  id
+}

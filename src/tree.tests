@@ -1,0 +1,33 @@
+fn paths(tree: Tree) -> List<Text> { tree.outline().map(id => tree.path(id)) }
+
+test "the outline has subgroups before computers, each by name" {
+  var tree = Tree.new("Acme")
+  _ = tree.add(root, "desk", :computer)
+  sales = tree.add(root, "Sales", :group)
+  _ = tree.add(root, "lab", :group)
+  _ = tree.add(sales, "pc-2", :computer)
+  _ = tree.add(sales, "pc-1", :computer)
+  expect paths(tree)
+    == ["Acme", "Acme/lab", "Acme/Sales", "Acme/Sales/pc-1", "Acme/Sales/pc-2", "Acme/desk"]
+}
+
+test "a name has to be fit for a path" {
+  name = each("", " ", "a/b", " a", "a\u{a0}", "a\nb", "\x1b[2J")
+  var tree = Tree.new("Acme")
+  expect tree.add(root, name, :group) fails Problem.bad_name
+  expect Tree.new(name) fails Problem.bad_name
+}
+
+test "a name is used once in a group, whatever its case" {
+  var tree = Tree.new("Acme")
+  sales = tree.add(root, "Sales", :group)
+  expect tree.add(root, "SALES", :computer) fails Problem.name_taken
+  inner = tree.add(sales, "Sales", :computer)
+  expect tree.path(inner) == "Acme/Sales/Sales"
+}
+
+test "a computer has no members" {
+  var tree = Tree.new("Acme")
+  computer = tree.add(root, "pc", :computer)
+  expect tree.add(computer, "mouse", :computer) fails Problem.not_a_group
+}
