@@ -49,6 +49,16 @@ pub fn Tree.parent(self, id: Id) -> Id? { @nodes.get(id)?.parent }
 
 pub fn Tree.is_computer(self, id: Id) -> Bool { @nodes.get(id)?.kind == :computer }
 
+pub fn Tree.depth(self, id: Id) -> Size { @nodes.get(id)?.depth else 0 }
+
+// Says that `id` is `top`, or is somewhere below it.
+pub spec fn Tree.covers(self, top: Id, id: Id) -> Bool {
+  claim if result and id != top { @depth(top) < @depth(id) }
+  decreases @depth(id)
+
+  id == top or (@parent(id) is some(parent) and @covers(top, parent))
+}
+
 // Returns the names from the root down, as in "Acme/Sales/pc-01".
 pub fn Tree.path(self, id: Id) -> Text {
   node = @nodes[id]

@@ -1,0 +1,146 @@
+// The settings on a tree, and how they're inherited.
+import ./tree { Id, Tree }
+
+// What one group or computer says about a setting. A value of none means "not set", and overrides
+// a value above it as any other does.
+pub data Entry { value: Text?, is_locked: Bool = false }
+
+// What a setting comes to at a group or a computer, and whose entry decided that.
+pub data Effective { value: Text? = none, source: Id? = none, is_locked: Bool = false }
+
+pub type Fleet { pub tree: Tree, pub readonly entries: Map<Id, Map<Text, Entry>> = Map() }
+
+pub fn Fleet.new(root_name: Str) -> Fleet { Fleet { tree: Tree.new(root_name) } }
+
+pub fn Fleet.entry(self, id: Id, setting: Str) -> Entry? { (try @entries.get(id)).get(setting) }
+
+// Returns the name of every setting that has an entry anywhere, in order.
+pub fn Fleet.settings(self) -> List<Text> {
+  claim every id: Id, setting: Text {
+    if @entry(id, setting) is not none { result.has(setting) }
+  }
+
+  var names = Set<Text>()
+  for _, own in @entries { names.extend(own.keys()) }
+
+  names.keys().sorted()
+}
+
+// The rule of inheritance. The lemmas at the end of this file say what it means for a whole tree.
+pub spec fn resolved(fleet: Fleet, id: Id, setting: Str) -> Effective {
+  decreases fleet.tree.depth(id)
+
+  above = if fleet.tree.parent(id) is some(parent) {
+    resolved(fleet, parent, setting)
+  } else {
+    Effective {}
+  }
+
+  if not above.is_locked and fleet.entry(id, setting) is some(own) {
+    Effective { value: own.value, source: id, is_locked: own.is_locked }
+  } else {
+    above
+  }
+}
+
+pub fn Fleet.effective(self, id: Id, setting: Str) -> Effective {
+  claim result == resolved(self, id, setting)
+
+  above = @inherited(id, setting)
+  if above.is_locked { return above }
+  own = @entry(id, setting) else return above
+  Effective { value: own.value, source: id, is_locked: own.is_locked }
+}
+
+// Returns what the setting would come to here if there were no entry for it here.
+pub fn Fleet.inherited(self, id: Id, setting: Str) -> Effective {
+  claim result
+    == if @tree.parent(id) is some(parent) { resolved(self, parent, setting) } else { Effective {} }
+
+  if @tree.parent(id) is some(parent) { @effective(parent, setting) } else { Effective {} }
+}
+
+// Says that the two fleets have the same entries, apart from the one for `setting` at `id`.
+pub spec fn same_entries_except(a: Fleet, b: Fleet, id: Id, setting: Str) -> Bool {
+  every other: Id, name: Text {
+    (other == id and name == setting) or a.entry(other, name) == b.entry(other, name)
+  }
+}
+
+pub fn Fleet.put(edit self, id: Id, setting: Str, take entry: Entry) {
+  require @tree.has(id) and not (entry.is_locked and @tree.is_computer(id))
+  claim @entry(id, setting) == old entry
+  claim same_entries_except(self, old self, id, setting) and identical(@tree, old @tree)
+
+  @entries.get_or_insert(id, Map()).set(setting, entry)
+}
+
+pub fn Fleet.clear(edit self, id: Id, setting: Str) {
+  claim @entry(id, setting) is none
+  claim same_entries_except(self, old self, id, setting) and identical(@tree, old @tree)
+
+  if edit @entries.get(id) is some(own) { own.swap_remove(setting) }
+}
+
+pub spec fn locks(fleet: Fleet, id: Id, setting: Str) -> Bool {
+  fleet.entry(id, setting) is some(own) and own.is_locked
+}
+
+// If nothing above `holder` locks the setting, its lock decides the value throughout its branch.
+pub proof fn highest_lock_wins(fleet: Fleet, holder: Id, id: Id, setting: Text) {
+  require fleet.tree.covers(holder, id) and locks(fleet, holder, setting)
+  require every above: Id {
+    if above != holder and fleet.tree.covers(above, holder) { not locks(fleet, above, setting) }
+  }
+
+  claim fleet.entry(holder, setting) is some(own)
+    and resolved(fleet, id, setting)
+      == Effective { value: own.value, source: holder, is_locked: true }
+  decreases fleet.tree.depth(id)
+
+  if id != holder and fleet.tree.parent(id) is some(parent) {
+    highest_lock_wins(fleet, holder, parent, setting)
+  } else if fleet.tree.parent(id) is some(parent) {
+    source_is_true(fleet, parent, setting)
+  }
+}
+
+// With no lock in the way, the nearest entry at or above `id` decides its value.
+pub proof fn nearest_value_wins(fleet: Fleet, nearest: Id, id: Id, setting: Text) {
+  require fleet.tree.covers(nearest, id) and fleet.entry(nearest, setting) is not none
+  require every above: Id {
+    if fleet.tree.covers(above, id) { not locks(fleet, above, setting) }
+  }
+
+  require every above: Id {
+    if fleet.tree.covers(above, id) and fleet.entry(above, setting) is not none {
+      fleet.tree.depth(above) <= fleet.tree.depth(nearest)
+    }
+  }
+
+  claim fleet.entry(nearest, setting) is some(own)
+    and resolved(fleet, id, setting) == Effective { value: own.value, source: nearest }
+  decreases fleet.tree.depth(id)
+
+  if fleet.tree.parent(id) is some(parent) {
+    if id != nearest {
+      nearest_value_wins(fleet, nearest, parent, setting)
+    } else {
+      source_is_true(fleet, parent, setting)
+    }
+  }
+}
+
+// No value comes from nowhere or from another branch. Its source is at or above `id`, and has
+// exactly that entry.
+pub proof fn source_is_true(fleet: Fleet, id: Id, setting: Text) {
+  claim match resolved(fleet, id, setting) {
+    Effective { value, source: some(source), is_locked } => fleet.tree.covers(source, id)
+      and fleet.entry(source, setting) == Entry { value, is_locked }
+    Effective { value, source: none, is_locked } => value is none and not is_locked
+  }
+
+  decreases fleet.tree.depth(id)
+
+  if fleet.tree.parent(id) is some(parent) { source_is_true(fleet, parent, setting) }
+}

@@ -1,0 +1,88 @@
+// Ways to build a fleet in a test, and a plain model of inheritance to check it against.
+import ./fleet { Entry, Fleet }
+import ./tree { Id, Kind, root }
+
+// Builds a fleet whose root is Acme, from lines such as "Sales/pc-1 proxy=a vpn!=on dns=-". A !
+// locks a value, a - is "not set", and a name that starts with "pc" is a computer's. The path "."
+// is the root.
+pub fn fleet_of(lines: [Str]) -> Fleet {
+  var fleet = Fleet.new("Acme")
+  for line in lines {
+    words = line.words().list()
+    var id = root
+    for name in words[0].split('/') {
+      if name == "." { continue }
+      kind: Kind = if name.starts_with("pc") { :computer } else { :group }
+      id = fleet.tree.member_named(id, name) else fleet.tree.add(id, name, kind)
+    }
+
+    for word in words[1..] {
+      (setting, some(value)) = word.cut('=') else panic("{word} has no value")
+      entry = Entry {
+        value: if value == "-" { none } else { value },
+        is_locked: setting.ends_with("!"),
+      }
+
+      fleet.put(id, setting.trim_suffix("!"), entry)
+    }
+  }
+
+  fleet
+}
+
+pub fn id_of(fleet: Fleet, name: Str) -> Id {
+  fleet.tree.outline().first_where(id => fleet.tree.nodes[id].name == name)
+    else panic("there's no {name}")
+}
+
+// There are few settings and values, so that they often meet.
+pub type Setting = proxy | vpn
+pub type Value = red | blue | unset
+pub type Chance = u8 where it < 6
+
+// One step in growing a fleet. `pick` chooses among the groups so far.
+pub data Sprout { pick: u8, is_group: Bool, entries: [(Setting, Value, Chance); 2] }
+
+pub fn grow(sprouts: [Sprout]) -> Fleet {
+  var fleet = Fleet.new("Acme"), groups: List<Id> = [root]
+  for at, sprout in sprouts {
+    parent = groups[Int(sprout.pick) % groups.size]
+    id = if at == 0 {
+      root
+    } else {
+      fleet.tree.add(parent, "n{at}", if sprout.is_group { :group } else { :computer })
+    }
+
+    if at > 0 and sprout.is_group { groups.push(id) }
+    for (setting, value, chance) in sprout.entries {
+      is_locked = chance == 3 and not fleet.tree.is_computer(id)
+      if chance != 2 {
+        fleet.put(id, setting.name, Entry {
+          value: if value is :unset { none } else { value.name },
+          is_locked,
+        })
+      }
+    }
+  }
+
+  fleet
+}
+
+// Returns `id` and the groups above it, nearest first.
+pub fn lineage(fleet: Fleet, id: Id) -> List<Id> {
+  var ids: List<Id> = [id]
+  while fleet.tree.nodes[ids[ids.size - 1]].parent is some(parent) { ids.push(parent) }
+  ids
+}
+
+// The spec's words: the nearest value above, unless a higher group has locked that setting. The
+// highest lock wins.
+pub fn model_source(fleet: Fleet, id: Id, setting: Str) -> Id? {
+  setters =
+    lineage(fleet, id).filter(above => fleet.entries.get(above) is some(own) and own.has(setting))
+  setters.last_where(above => fleet.entries[above][setting].is_locked) else setters.first()
+}
+
+pub fn model_value(fleet: Fleet, id: Id, setting: Str) -> Text? {
+  fleet.entries[try model_source(fleet, id, setting)][setting].value
+}
