@@ -30,6 +30,19 @@ pub fn fleet_of(lines: [Str]) -> Fleet {
   fleet
 }
 
+// The reverse of `fleet_of`, with a line for every group and computer.
+pub fn describe(fleet: Fleet) -> List<Text> {
+  fleet.tree.outline().map(id => {
+    var line: Text = fleet.tree.path(id).cut('/').1 else "."
+    for setting in fleet.settings() {
+      entry = fleet.entry(id, setting) else continue
+      line.add(" {setting}{if entry.is_locked { "!" } else { "" }}={entry.value else "-"}")
+    }
+
+    line
+  })
+}
+
 pub fn id_of(fleet: Fleet, name: Str) -> Id {
   fleet.tree.outline().first_where(id => fleet.tree.nodes[id].name == name)
     else panic("there's no {name}")

@@ -1,0 +1,54 @@
+import ./helpers { Sprout, describe, fleet_of, grow }
+
+fn refusal(nodes: Str) -> Text {
+  _ = decode(`{"nodes":[` + nodes + "]}") catch e { return e.reason }
+  "accepted"
+}
+
+const top = `{"path":"A","kind":"group"}`
+
+test "a file may list a member before its group" {
+  fleet = decode(`
+    {"nodes":[
+    {"path":"Acme/pc-1","kind":"computer","settings":{"dns":null}},
+    {"path":"Acme","kind":"group","settings":{"dns":"a"},"locks":{"vpn":"on"}}]}
+    `)
+  expect describe(fleet) == [". dns=a vpn!=on", "pc-1 dns=-"]
+}
+
+test "what's saved reads back" (sprouts: List<Sprout>) {
+  fleet = grow(sprouts)
+  expect describe(decode(encode(fleet))) == describe(fleet)
+}
+
+test "any setting and value read back" (setting: Text, entry: Entry) {
+  var fleet = fleet_of([])
+  fleet.put(root, setting, entry)
+  expect decode(encode(fleet)).entry(root, setting) == entry
+}
+
+test "a file that isn't one tree is refused, with the reason" {
+  expect refusal("") == "There are no groups."
+  expect refusal(`{"path":"A","kind":"computer"}`) == "A: It needs a group above it."
+  expect refusal(`{"path":"A/B","kind":"group"}`) == "A/B: It needs a group above it."
+  expect refusal(top + `,{"path":"B","kind":"group"}`) == "B: There's already a top group."
+  expect refusal(top + `,{"path":"A/B/C","kind":"group"}`) == "A/B/C: Its group isn't listed."
+  expect refusal(top + `,{"path":"A/b","kind":"group"},{"path":"A/B","kind":"group"}`)
+    == "A/B: {Problem.name_taken.message}"
+  expect refusal(top + `,{"path":"A/B","kind":"computer"},{"path":"A/B/C","kind":"computer"}`)
+    == "A/B/C: {Problem.not_a_group.message}"
+}
+
+test "settings that could be read in two ways, or would be dropped, are refused" {
+  expect refusal(top + `,{"path":"A/B","kind":"computer","locks":{"vpn":"on"}}`)
+    == "A/B: Only a group can lock a setting."
+  expect refusal(`{"path":"A","kind":"group","settings":{"vpn":"on"},"locks":{"vpn":"off"}}`)
+    == "A: vpn is in both settings and locks."
+  expect refusal(`{"path":"A","kind":"group","settings":{"vpn":"on","vpn":"off"}}`)
+    .contains("appears twice")
+  expect refusal(`{"path":"A","kind":"group","lock":{"vpn":"on"}}`).contains("isn't known")
+}
+
+test "damaged input never panics" (bytes: List<u8>) {
+  _ = decode(bytes) catch _ { return }
+}
