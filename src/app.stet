@@ -1,16 +1,21 @@
 // The state of a session, and what each command does to it. This module doesn't draw anything.
-import ./tree { Id, Tree, root }
+import ./fleet { Fleet }
+import ./tree { Id, root }
 
 pub type App {
-  pub readonly tree: Frozen<Tree>,
+  pub readonly fleet: Frozen<Fleet>,
   pub readonly selected: Id = root,
+  pub readonly folded: Set<Id> = Set(),
   // The rows of the tree on the screen, which leave out what's in a folded group.
   pub readonly rows: List<Id> = [],
-  pub readonly folded: Set<Id> = Set(),
+  // The rows of the table of settings. It's the same for every group and computer, so that one
+  // setting can be followed down the tree.
+  pub readonly settings: List<Text> = [],
+  pub setting_row: Size = 0,
 }
 
-pub fn App.new(take tree: Tree) -> App {
-  var app = App { tree: Frozen.of(tree) }
+pub fn App.new(take fleet: Fleet) -> App {
+  var app = App { settings: fleet.settings(), fleet: Frozen.of(fleet) }
   app.list_rows()
   app
 }
@@ -18,8 +23,8 @@ pub fn App.new(take tree: Tree) -> App {
 fn App.list_rows(edit self) {
   var closed = copy @folded
   @rows.clear()
-  for id in @tree.outline() {
-    if @tree.parent(id) is some(parent) and closed.has(parent) {
+  for id in @fleet.tree.outline() {
+    if @fleet.tree.parent(id) is some(parent) and closed.has(parent) {
       closed.add(id)
     } else {
       @rows.push(id)
@@ -33,10 +38,12 @@ pub fn App.selected_row(self) -> Size {
 
 pub fn App.select_row(edit self, row: Size) { @selected = @rows[row] }
 
+pub fn App.selected_setting(self) -> Text? { @settings.get(@setting_row) }
+
 // Folds the selected group. If there's nothing to fold, this goes up to its parent.
 pub fn App.fold(edit self) {
-  if @tree.is_computer(@selected) or @folded.has(@selected) {
-    @selected = @tree.parent(@selected) else root
+  if @fleet.tree.is_computer(@selected) or @folded.has(@selected) {
+    @selected = @fleet.tree.parent(@selected) else root
   } else {
     @folded.add(@selected)
     @list_rows()

@@ -5,7 +5,7 @@ import ./tree { Id, Kind, root }
 // Builds a fleet whose root is Acme, from lines such as "Sales/pc-1 proxy=a vpn!=on dns=-". A !
 // locks a value, a - is "not set", and a name that starts with "pc" is a computer's. The path "."
 // is the root.
-pub fn fleet_of(lines: [Str]) -> Fleet {
+pub fn fleet_of(lines: [Text]) -> Fleet {
   var fleet = Fleet.new("Acme")
   for line in lines {
     words = line.words().list()
@@ -44,7 +44,7 @@ pub fn describe(fleet: Fleet) -> List<Text> {
 }
 
 pub fn id_of(fleet: Fleet, name: Str) -> Id {
-  fleet.tree.outline().first_where(id => fleet.tree.nodes[id].name == name)
+  fleet.tree.outline().first_where(id => fleet.tree.name(id) == name)
     else panic("there's no {name}")
 }
 

@@ -45,6 +45,8 @@ pub fn Tree.new(root_name: Str) -> Tree {
 
 pub fn Tree.has(self, id: Id) -> Bool { @nodes.has(id) }
 
+pub fn Tree.name(self, id: Id) -> Str { @nodes[id].name }
+
 pub fn Tree.parent(self, id: Id) -> Id? { @nodes.get(id)?.parent }
 
 pub fn Tree.is_computer(self, id: Id) -> Bool { @nodes.get(id)?.kind == :computer }
@@ -79,7 +81,7 @@ pub fn Tree.member_named(self, group: Id, name: Str) -> Id? {
 // each by name.
 pub fn Tree.outline(self) -> List<Id> {
   var by_name = @nodes.keys()
-  by_name.sort_by(id => (@is_computer(id), unicode.name_key(@nodes[id].name)))
+  by_name.sort_by(id => (@is_computer(id), unicode.name_key(@name(id))))
   members = by_name.group_by(id => @parent(id))
 
   var ordered = List<Id>(), waiting: List<Id> = [root]

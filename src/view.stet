@@ -3,16 +3,27 @@ import extra/term_ui as ui
 import extra/tui { Style }
 import ./app { App }
 import ./tree { Id }
+import ./wording { explanation, source_text, value_text }
+
+const setting_columns = [
+  ui.TableColumn { title: "Setting" },
+  ui.TableColumn { title: "Value" },
+  ui.TableColumn { title: "Source" },
+]
 
 // This runs again after every key, so it changes the state only inside a handler.
 pub fn show(edit app: App) {
-  tree_panel(edit app)
+  ui.row(() => {
+    tree_panel(edit app)
+    settings_panel(edit app)
+  })
+
   if ui.is_pressed(:char('q'), help: "quit") { ui.quit() }
   ui.key_help()
 }
 
 fn tree_panel(edit app: App) {
-  ui.panel("Groups and computers", () => {
+  ui.panel("Groups and computers", width: :percent(35), () => {
     row = ui.list("tree", app.rows.size, app.selected_row(), at => tree_row(app, app.rows[at]))
     app.select_row(row)
     if ui.is_pressed(:left) { app.fold() }
@@ -20,10 +31,55 @@ fn tree_panel(edit app: App) {
   })
 }
 
+// A row ends in the number of settings that its group or computer has a value of its own for.
 fn tree_row(app: App, id: Id) {
-  node = app.tree.nodes[id]
+  node = app.fleet.tree.nodes[id]
   mark = if node.kind is :computer { " " } else if app.folded.has(id) { "▸" } else { "▾" }
-  ui.label("{"  ".repeat(node.depth)}{mark} {node.name}", style: Style {
-    bold: node.kind is :group,
+  ui.row(gap: 1, () => {
+    ui.label(
+      "{"  ".repeat(node.depth)}{mark} {node.name}",
+      style: Style { bold: node.kind is :group },
+      width: :fill,
+    )
+    if app.fleet.entries.get(id) is some(own) and not own.is_empty() {
+      ui.label("{own.size}", style: Style {
+        color: if own.any((_, entry) => entry.is_locked) { :yellow } else { :green },
+      })
+    }
   })
+}
+
+fn settings_panel(edit app: App) {
+  ui.panel(app.fleet.tree.path(app.selected), width: :fill, padding: (1, 0), () => {
+    app.setting_row = ui.table_list(
+      "settings",
+      setting_columns,
+      app.settings.size,
+      app.setting_row,
+      (row, column) => setting_cell(app, app.settings[row], column),
+    )
+    setting = app.selected_setting() else return
+    ui.separator()
+    ui.column(height: :fixed(3), () => ui.text(explanation(app.fleet.value, app.selected, setting)))
+  })
+}
+
+fn setting_cell(app: App, setting: Str, column: Size) {
+  found = app.fleet.effective(app.selected, setting)
+  style = Style {
+    color: if found.is_locked {
+      :yellow
+    } else if found.source == app.selected {
+      :green
+    } else {
+      :usual
+    },
+    dim: found.source is none,
+  }
+
+  match column {
+    0 => ui.label(setting, style: style)
+    1 => ui.label(value_text(found.value), style: style)
+    else => ui.label(source_text(app.fleet.value, app.selected, found), style: style)
+  }
 }

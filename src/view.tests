@@ -1,29 +1,47 @@
 // A Session runs the view with no terminal.
-import ./tree { Tree, root }
+import ./helpers { fleet_of }
 
 const down = "\x1b[B"
 const right = "\x1b[C"
 const left = "\x1b[D"
 
-// Returns the text on the screen after these keys are typed.
-fn screen_after(keys: Str) -> Text {
-  var tree = Tree.new("Acme")
-  sales = tree.add(root, "Sales", :group)
-  _ = tree.add(sales, "pc-1", :computer)
+const office: List<Text> = [
+  ". proxy=a",
+  "Lab proxy=b vpn!=on",
+  "Lab/pc-1 vpn=off",
+  "Sales",
+  "Sales/pc-2 dns=x",
+]
 
-  var app = App.new(tree), session = ui.Session.new((80, 24))
-  session.send_keys(keys)
+type Run { app: App, screen: Text }
+
+// Types the keys into a session that starts with the fleet that `lines` describe.
+fn after_typing(keys: Str, lines: [Text] = office) -> Run {
+  var app = App.new(fleet_of(lines)), session = ui.Session.new((100, 24))
+  session.send_keys(keys, uses_alt: false)
   frame = session.render((edit provider) => with ui.View = edit provider { show(edit app) })
-  frame.text()
+  Run { app, screen: frame.text() }
+}
+
+// Looks for the text within one row of the screen, where any run of spaces counts as one.
+fn Run.shows(self, text: Str) -> Bool {
+  @screen.lines().any(line => line.words().list().join(" ").contains(text))
 }
 
 test "Left folds a group, and Right unfolds it" {
-  expect screen_after("").contains("pc-1")
-  expect screen_after("{down}{left}").contains("▸ Sales")
-  expect not screen_after("{down}{left}").contains("pc-1")
-  expect screen_after("{down}{left}{right}").contains("pc-1")
+  expect after_typing("").shows("pc-1")
+  expect after_typing("{down}{left}").shows("▸ Lab")
+  expect not after_typing("{down}{left}").shows("pc-1")
+  expect after_typing("{down}{left}{right}").shows("pc-1")
 }
 
 test "Left on a computer goes up to its group" {
-  expect screen_after("{down}{down}{left}{left}").contains("▸ Sales")
+  expect after_typing("{down}{down}{left}{left}").shows("▸ Lab")
+}
+
+test "the selected computer's settings are shown with their sources" {
+  run = after_typing("{down}{down}\t{down}{down}")
+  expect run.shows("dns (not set)") and run.shows("proxy b from Lab")
+  expect run.shows("vpn on locked by Lab")
+  expect run.shows("vpn is on, locked by Acme/Lab. That overrules the value here:")
 }

@@ -1,0 +1,40 @@
+// How values and their sources are put to the user.
+import ./fleet { Effective, Entry, Fleet }
+import ./tree { Id }
+
+pub fn value_text(value: Text?) -> Text {
+  text = value else return "(not set)"
+
+  // Quotes keep a blank value visible, and tell a value in parentheses from "(not set)".
+  if text.is_empty() or text.trim() != text or text.starts_with("(") { "“{text}”" } else { text }
+}
+
+pub fn entry_text(entry: Entry) -> Text {
+  value_text(entry.value) + if entry.is_locked { ", locked" } else { "" }
+}
+
+// Says briefly where the value at `id` comes from.
+pub fn source_text(fleet: Fleet, id: Id, found: Effective) -> Text {
+  source = found.source else return ""
+  if source == id {
+    return if found.is_locked { "locked here" } else { "set here" }
+  }
+
+  "{if found.is_locked { "locked by" } else { "from" }} {fleet.tree.name(source)}"
+}
+
+// Says in full what a setting comes to at `id`, and what it overrides or is overruled by.
+pub fn explanation(fleet: Fleet, id: Id, setting: Str) -> Text {
+  found = fleet.effective(id, setting)
+  source = found.source else return "Nothing here or above sets {setting}."
+  verb = if found.is_locked { "locked" } else { "set" }
+  origin = "{setting} is {value_text(found.value)}, {verb} by {fleet.tree.path(source)}."
+  own = fleet.entry(id, setting) else return origin
+  if source != id {
+    return "{origin} That overrules the value here: {entry_text(own)}."
+  }
+
+  above = fleet.inherited(id, setting)
+  if above.source is none { return origin }
+  "{origin} Otherwise it would be {value_text(above.value)}, {source_text(fleet, id, above)}."
+}
