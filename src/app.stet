@@ -1,9 +1,13 @@
 // The state of a session, and what each command does to it. This module doesn't draw anything.
 import ./fleet { Fleet }
-import ./tree { Id, root }
+import ./tree { Id, Kind, root }
+
+pub type Notice = done(Text) | refused(Text)
 
 pub type App {
   pub readonly fleet: Frozen<Fleet>,
+  // Goes up whenever the fleet is replaced.
+  pub readonly revision: Int = 0,
   pub readonly selected: Id = root,
   pub readonly folded: Set<Id> = Set(),
   // The rows of the tree on the screen, which leave out what's in a folded group.
@@ -12,6 +16,8 @@ pub type App {
   // setting can be followed down the tree.
   pub readonly settings: List<Text> = [],
   pub setting_row: Size = 0,
+  // What came of the last command.
+  pub notice: Notice? = none,
 }
 
 pub fn App.new(take fleet: Fleet) -> App {
@@ -38,6 +44,19 @@ pub fn App.selected_row(self) -> Size {
 
 pub fn App.select_row(edit self, row: Size) { @selected = @rows[row] }
 
+// Selects `id`, and unfolds whatever hides it.
+pub fn App.select(edit self, id: Id) {
+  @selected = id
+  @folded.retain(group => group == id or not @fleet.tree.is_within(id, group))
+  @list_rows()
+}
+
+// Returns the selected group, or the group of the selected computer.
+pub fn App.current_group(self) -> Id {
+  if not @fleet.tree.is_computer(@selected) { return @selected }
+  @fleet.tree.parent(@selected) else panic("a computer is in a group")
+}
+
 pub fn App.selected_setting(self) -> Text? { @settings.get(@setting_row) }
 
 // Folds the selected group. If there's nothing to fold, this goes up to its parent.
@@ -53,4 +72,19 @@ pub fn App.fold(edit self) {
 pub fn App.unfold(edit self) {
   @folded.swap_remove(@selected)
   @list_rows()
+}
+
+// Every command ends here, with the fleet that it made and the id to select in that.
+fn App.commit(edit self, take fleet: Frozen<Fleet>, selected: Id, summary: Str) {
+  @settings = fleet.settings()
+  @fleet = fleet
+  @revision += 1
+  @select(selected)
+  @notice = :done("{summary}.")
+}
+
+pub fn App.add(edit self, name: Str, kind: Kind) {
+  var fleet = copy @fleet.value
+  id = fleet.tree.add(@current_group(), name, kind)
+  @commit(Frozen.of(fleet), id, "Added {name}")
 }

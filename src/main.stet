@@ -9,7 +9,7 @@ import terminal
 import extra/term_ui as ui
 import ./app { App }
 import ./document
-import ./storage
+import ./storage { DataFile }
 import ./view
 
 // Organizes the settings that computers inherit from nested groups, and keeps them in FILE.
@@ -20,13 +20,45 @@ Options is cli.Cli { file as "FILE" }
 // How long the program has to finish after a signal such as SIGTERM.
 const time_to_stop = 5s
 
+const save_delay = 100ms
+const retry_delay = 2s
+
+type State {
+  screen: view.Screen,
+  file: DataFile,
+  saved_revision: Int = 0,
+  save_problem: Text? = none,
+}
+
+fn State.is_saved(self) -> Bool { @saved_revision == @screen.app.revision }
+
+fn State.save(edit self, path: Path) {
+  if @is_saved() { return }
+  @file.save(path, @screen.app.fleet.value)
+  @saved_revision = @screen.app.revision
+  @save_problem = none
+}
+
+// After a failure the session goes on, with a warning that stays until a save succeeds.
+fn autosave(edit state: State, path: Path) {
+  if not state.is_saved()
+      and ui.every("save", if state.save_problem is none { save_delay } else { retry_delay }) {
+    state.save(path) catch e { state.save_problem = "{e}" }
+  }
+
+  if state.save_problem is some(problem) { view.warning("Not saved: {problem}") }
+}
+
 // Takes over the terminal, runs the view until it ends, and then puts the terminal back.
-fn run_on_screen(edit app: App) -> ui.Ending {
+fn run_on_screen(edit state: State, options: Options) -> ui.Ending {
   (ending, received) = terminal.full_screen(time_to_stop, screen => with ScreenIo = screen.io() {
     ui.run(
-      edit app,
+      edit state,
       ui.Options { uses_alt: false },
-      (edit draft, edit provider) => with ui.View = edit provider { view.show(edit draft) },
+      (edit draft, edit provider) => with ui.View = edit provider {
+        view.show(edit draft.screen)
+        autosave(edit draft, options.file.path())
+      },
     )
   })
 
@@ -37,7 +69,7 @@ fn run_on_screen(edit app: App) -> ui.Ending {
 
 fn main() -> u8 {
   options = cli.read<Options>("organizer") catch e { return cli.report(e) }
-  (_, fleet) = storage.open(options.file.path()) catch e {
+  (file, fleet) = storage.open(options.file.path()) catch e {
     return match e {
       io.Error(reason) => io.report(1, "organizer: {reason}")
       document.Invalid(invalid) =>
@@ -45,9 +77,14 @@ fn main() -> u8 {
     }
   }
 
-  var app = App.new(fleet)
-  ending = run_on_screen(edit app) catch e {
+  var state = State { screen: view.Screen.new(App.new(fleet)), file }
+  ending = run_on_screen(edit state, options) catch e {
     return io.report(1, "organizer: can't use the terminal: {e}")
+  }
+
+  state.save(options.file.path()) catch e {
+    Console.print(document.encode(state.screen.app.fleet.value))
+    return io.report(1, "organizer: can't save, so your version is printed above: {e}")
   }
 
   match ending {

@@ -2,6 +2,7 @@
 import sockets { FakeSignals }
 import system { FakeDisk, FakeEnv, FakeLog, FakeStdin, FakeStdout }
 import unix { FakeTerminal }
+import ./helpers { describe }
 
 with Env = FakeEnv { vars: Map(), arguments: ["office.json"] },
   Fs, Disk, FileInfo, FileControl = FakeDisk.new(),
@@ -11,6 +12,8 @@ with Env = FakeEnv { vars: Map(), arguments: ["office.json"] },
   Stdout, Console = FakeStdout.new(),
   Terminal = FakeTerminal.new()
 
+fn on_disk() -> List<Text> { describe(storage.open("office.json").1) }
+
 test "q quits, and the terminal is put back" {
   // If the q were lost, the program would rightly keep running.
   run_as_written()
@@ -19,17 +22,19 @@ test "q quits, and the terminal is put back" {
   expect Stdout.out.contains("All")
 }
 
-test "Ctrl-C isn't a success" {
+test "Ctrl-C isn't a success, but the last change is saved" {
   run_as_written()
-  Stdin.after(1s, "\x03")
-  expect main() == 130
+  Stdin.after(1s, "apc-1\r\x03")
+  expect main() == 130 and on_disk() == [".", "pc-1"]
 }
 
-test "the terminal is put back after SIGTERM" {
+test "after SIGTERM, the terminal is put back and the last change is saved" {
   run_as_written()  // If the signal were lost, the program would rightly keep running.
+  Stdin.after(990ms, "apc-1\r")
   Signals.after(1s, :term)
   _ = main()
   expect Terminal.mode is :normal and Signals.exit_signal == :term
+  expect on_disk() == [".", "pc-1"]
 }
 
 test "it says so if there's no terminal" {
@@ -42,4 +47,13 @@ test "a file that isn't valid is refused and left alone" {
   Fs.files["office.json"] = copy `{"nodes":[]}`.bytes
   expect main() == 1 and Fs.files["office.json"] == `{"nodes":[]}`
   expect Log.lines == ["organizer: that file isn't valid: There are no groups."]
+}
+
+test "work that can't be saved is warned of, and printed at the end" {
+  run_as_written()
+  Fs.free_bytes = 0
+  Stdin.after(1s, "apc-1\r")
+  Stdin.after(2s, "q")
+  expect main() == 1
+  expect Stdout.out.contains("Not saved") and Stdout.out.contains(`"path": "All/pc-1"`)
 }

@@ -61,6 +61,12 @@ pub spec fn Tree.covers(self, top: Id, id: Id) -> Bool {
   id == top or (@parent(id) is some(parent) and @covers(top, parent))
 }
 
+pub fn Tree.is_within(self, id: Id, top: Id) -> Bool {
+  claim result == @covers(top, id)
+
+  id == top or (@parent(id) is some(parent) and @is_within(parent, top))
+}
+
 // Returns the names from the root down, as in "Acme/Sales/pc-01".
 pub fn Tree.path(self, id: Id) -> Text {
   node = @nodes[id]

@@ -2,8 +2,15 @@
 import extra/term_ui as ui
 import extra/tui { Style }
 import ./app { App }
+import ./forms { NameForm }
 import ./tree { Id }
 import ./wording { explanation, source_text, value_text }
+
+type Dialog = name(NameForm)
+
+pub type Screen { pub app: App, dialog: Dialog? = none }
+
+pub fn Screen.new(take app: App) -> Screen { Screen { app } }
 
 const setting_columns = [
   ui.TableColumn { title: "Setting" },
@@ -12,22 +19,56 @@ const setting_columns = [
 ]
 
 // This runs again after every key, so it changes the state only inside a handler.
-pub fn show(edit app: App) {
+pub fn show(edit screen: Screen) {
+  // A notice lasts until the next key.
+  ui.intercept_keys(_ => {
+    screen.app.notice = none
+    false
+  })
+
   ui.row(() => {
-    tree_panel(edit app)
-    settings_panel(edit app)
+    tree_panel(edit screen.app, edit screen.dialog)
+    settings_panel(edit screen.app)
   })
 
   if ui.is_pressed(:char('q'), help: "quit") { ui.quit() }
+  status_line(screen.app)
   ui.key_help()
+  if edit screen.dialog is some(dialog) and show_dialog(edit screen.app, edit dialog) {
+    screen.dialog = none
+  }
 }
 
-fn tree_panel(edit app: App) {
+// Returns true when it's time to close the dialog.
+fn show_dialog(edit app: App, edit dialog: Dialog) -> Bool {
+  match edit dialog {
+    :name(form) => forms.name_dialog(edit app, edit form)
+  }
+}
+
+pub fn warning(message: Str) { ui.text(message, style: Style { color: :red, bold: true }) }
+
+fn status_line(app: App) {
+  match app.notice {
+    some(:done(message)) => ui.text(message, style: Style { color: :green })
+    some(:refused(message)) => ui.text(message, style: ui.theme().error)
+    none => ui.label("")
+  }
+}
+
+fn tree_panel(edit app: App, edit dialog: Dialog?) {
   ui.panel("Groups and computers", width: :percent(35), () => {
     row = ui.list("tree", app.rows.size, app.selected_row(), at => tree_row(app, app.rows[at]))
     app.select_row(row)
     if ui.is_pressed(:left) { app.fold() }
     if ui.is_pressed(:right) { app.unfold() }
+    if ui.is_pressed(:char('a'), help: "add computer") {
+      dialog = :name(NameForm { purpose: :add(:computer) })
+    }
+
+    if ui.is_pressed(:char('g'), help: "add group") {
+      dialog = :name(NameForm { purpose: :add(:group) })
+    }
   })
 }
 

@@ -1,7 +1,8 @@
 // A Session runs the view with no terminal.
-import ./helpers { fleet_of }
+import ./helpers { describe, fleet_of }
 
 const down = "\x1b[B"
+const escape = "\x1b"
 const right = "\x1b[C"
 const left = "\x1b[D"
 
@@ -17,16 +18,18 @@ type Run { app: App, screen: Text }
 
 // Types the keys into a session that starts with the fleet that `lines` describe.
 fn after_typing(keys: Str, lines: [Text] = office) -> Run {
-  var app = App.new(fleet_of(lines)), session = ui.Session.new((100, 24))
+  var screen = Screen.new(App.new(fleet_of(lines))), session = ui.Session.new((100, 24))
   session.send_keys(keys, uses_alt: false)
-  frame = session.render((edit provider) => with ui.View = edit provider { show(edit app) })
-  Run { app, screen: frame.text() }
+  frame = session.render((edit provider) => with ui.View = edit provider { show(edit screen) })
+  Run { app: screen.app, screen: frame.text() }
 }
 
 // Looks for the text within one row of the screen, where any run of spaces counts as one.
 fn Run.shows(self, text: Str) -> Bool {
   @screen.lines().any(line => line.words().list().join(" ").contains(text))
 }
+
+fn Run.fleet(self) -> List<Text> { describe(@app.fleet.value) }
 
 test "Left folds a group, and Right unfolds it" {
   expect after_typing("").shows("pc-1")
@@ -44,4 +47,19 @@ test "the selected computer's settings are shown with their sources" {
   expect run.shows("dns (not set)") and run.shows("proxy b from Lab")
   expect run.shows("vpn on locked by Lab")
   expect run.shows("vpn is on, locked by Acme/Lab. That overrules the value here:")
+}
+
+test "a group or a computer is added to the selected group, or beside the selected computer" {
+  run = after_typing("g Lab \rapc-1\rapc-2\r", [])
+  expect run.fleet() == [".", "Lab", "Lab/pc-1", "Lab/pc-2"] and run.shows("Added pc-2.")
+}
+
+test "adding to a folded group unfolds it" {
+  expect after_typing("{down}{left}apc-3\r").shows("pc-1")
+}
+
+test "a name that's refused stays to be corrected, or canceled" {
+  expect after_typing("glab\r").shows("already has a member")
+  expect after_typing("glab\r2\r").fleet().has("lab2")
+  expect after_typing("gHall{escape}").fleet() == office
 }

@@ -1,0 +1,42 @@
+// The small dialogs that ask for a name or a value. Each returns true when it's time to close.
+import unicode
+import extra/term_ui as ui
+import ./app { App }
+import ./tree { Kind }
+
+pub type Naming = add(Kind)
+pub data NameForm { purpose: Naming, name: Text = "", problem: Text = "" }
+
+fn show_problem(problem: Str) {
+  if not problem.is_empty() { ui.text(problem, style: ui.theme().error) }
+}
+
+fn hint(text: Str) { ui.text(text, style: ui.theme().muted) }
+
+pub fn name_dialog(edit app: App, edit form: NameForm) -> Bool {
+  title = match form.purpose {
+    :add(kind) => "New {kind.name} in {app.fleet.tree.name(app.current_group())}"
+  }
+
+  var is_done = false
+  ui.dialog("name", title, gap: 1, () => {
+    if ui.text_input("name", edit form.name, placeholder: "name") {
+      name = unicode.trim(form.name)
+      {
+        match form.purpose {
+          :add(kind) => app.add(name, kind)
+        }
+
+        is_done = true
+      } catch problem {
+        form.problem = problem.message
+      }
+    }
+
+    if ui.is_pressed(:escape) { is_done = true }
+    show_problem(form.problem)
+    hint("Enter accept  Esc cancel")
+  })
+
+  is_done
+}
