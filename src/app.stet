@@ -4,6 +4,9 @@ import ./tree { Id, Kind, root }
 
 pub type Notice = done(Text) | refused(Text)
 
+// A state to go back or forward to, and the command that lies between it and the present.
+type Checkpoint { fleet: Frozen<Fleet>, selected: Id, summary: Text }
+
 pub type App {
   pub readonly fleet: Frozen<Fleet>,
   // Goes up whenever the fleet is replaced.
@@ -18,6 +21,8 @@ pub type App {
   pub setting_row: Size = 0,
   // What came of the last command.
   pub notice: Notice? = none,
+  past: List<Checkpoint> = [],
+  undone: List<Checkpoint> = [],
 }
 
 pub fn App.new(take fleet: Fleet) -> App {
@@ -41,6 +46,8 @@ fn App.list_rows(edit self) {
 pub fn App.selected_row(self) -> Size {
   @rows.find(@selected) else panic("the selection is never inside a folded group")
 }
+
+pub fn App.selected_name(self) -> Str { @fleet.tree.name(@selected) }
 
 pub fn App.select_row(edit self, row: Size) { @selected = @rows[row] }
 
@@ -74,17 +81,56 @@ pub fn App.unfold(edit self) {
   @list_rows()
 }
 
-// Every command ends here, with the fleet that it made and the id to select in that.
-fn App.commit(edit self, take fleet: Frozen<Fleet>, selected: Id, summary: Str) {
+fn App.switch_to(edit self, take fleet: Frozen<Fleet>, selected: Id) {
   @settings = fleet.settings()
   @fleet = fleet
   @revision += 1
   @select(selected)
+}
+
+fn App.checkpoint(self, summary: Str) -> Checkpoint {
+  Checkpoint { fleet: @fleet, selected: @selected, summary }
+}
+
+// Every command ends here, with the fleet that it made and the id to select in that.
+fn App.commit(edit self, take fleet: Frozen<Fleet>, selected: Id, summary: Str) {
+  @past.push(@checkpoint(summary))
+  @undone.clear()
+  @switch_to(fleet, selected)
   @notice = :done("{summary}.")
+}
+
+pub fn App.refuse(edit self, reason: Str) { @notice = :refused(reason) }
+
+pub fn App.undo(edit self) {
+  earlier = @past.pop() else return @refuse("There's nothing to undo.")
+  @undone.push(@checkpoint(earlier.summary))
+  @switch_to(earlier.fleet, earlier.selected)
+  @notice = :done("Undone: {earlier.summary}.")
+}
+
+pub fn App.redo(edit self) {
+  later = @undone.pop() else return @refuse("There's nothing to redo.")
+  @past.push(@checkpoint(later.summary))
+  @switch_to(later.fleet, later.selected)
+  @notice = :done("Redone: {later.summary}.")
 }
 
 pub fn App.add(edit self, name: Str, kind: Kind) {
   var fleet = copy @fleet.value
   id = fleet.tree.add(@current_group(), name, kind)
   @commit(Frozen.of(fleet), id, "Added {name}")
+}
+
+pub fn App.rename(edit self, name: Str) {
+  var fleet = copy @fleet.value
+  fleet.tree.rename(@selected, name)
+  @commit(Frozen.of(fleet), @selected, "Renamed {@selected_name()} to {name}")
+}
+
+pub fn App.remove(edit self) {
+  var fleet = copy @fleet.value
+  fleet.remove(@selected) catch problem { return @refuse(problem.message) }
+  parent = @fleet.tree.parent(@selected) else panic("the root can't be removed")
+  @commit(Frozen.of(fleet), parent, "Deleted {@selected_name()}")
 }

@@ -82,6 +82,12 @@ pub fn Fleet.clear(edit self, id: Id, setting: Str) {
   if edit @entries.get(id) is some(own) { own.swap_remove(setting) }
 }
 
+// Removes `top` and everything below it, along with their entries.
+pub fn Fleet.remove(edit self, top: Id) {
+  @tree.remove(top)
+  @entries.retain((id, _) => @tree.has(id))
+}
+
 pub spec fn locks(fleet: Fleet, id: Id, setting: Str) -> Bool {
   fleet.entry(id, setting) is some(own) and own.is_locked
 }

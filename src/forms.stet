@@ -1,10 +1,12 @@
-// The small dialogs that ask for a name or a value. Each returns true when it's time to close.
+// The small dialogs that ask for a name, a value or a yes. Each returns true when it's time to
+// close.
 import unicode
 import extra/term_ui as ui
 import ./app { App }
 import ./tree { Kind }
+import ./wording { headcount }
 
-pub type Naming = add(Kind)
+pub type Naming = add(Kind) | rename
 pub data NameForm { purpose: Naming, name: Text = "", problem: Text = "" }
 
 fn show_problem(problem: Str) {
@@ -16,6 +18,7 @@ fn hint(text: Str) { ui.text(text, style: ui.theme().muted) }
 pub fn name_dialog(edit app: App, edit form: NameForm) -> Bool {
   title = match form.purpose {
     :add(kind) => "New {kind.name} in {app.fleet.tree.name(app.current_group())}"
+    :rename => "Rename {app.selected_name()}"
   }
 
   var is_done = false
@@ -25,6 +28,7 @@ pub fn name_dialog(edit app: App, edit form: NameForm) -> Bool {
       {
         match form.purpose {
           :add(kind) => app.add(name, kind)
+          :rename => app.rename(name)
         }
 
         is_done = true
@@ -36,6 +40,23 @@ pub fn name_dialog(edit app: App, edit form: NameForm) -> Bool {
     if ui.is_pressed(:escape) { is_done = true }
     show_problem(form.problem)
     hint("Enter accept  Esc cancel")
+  })
+
+  is_done
+}
+
+pub fn removal_dialog(edit app: App) -> Bool {
+  var is_done = false
+  ui.dialog("remove", "Delete {app.selected_name()}?", gap: 1, () => {
+    tree = app.fleet.tree
+    ui.text("This deletes {headcount(tree, tree.branch(app.selected).keys())}.")
+    hint("y delete  Esc keep")
+    if ui.is_pressed(:char('y')) {
+      app.remove()
+      is_done = true
+    }
+
+    if ui.is_pressed(:escape) or ui.is_pressed(:char('n')) { is_done = true }
   })
 
   is_done

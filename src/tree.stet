@@ -26,6 +26,7 @@ pub table Problem | message: Str {
   bad_name        | "A name can't be blank, have a / or a control character, or have a space at an end."
   name_taken      | "That group already has a member with this name."
   not_a_group     | "Only a group can have members."
+  is_root         | "The top group has to stay where it is."
 }
 
 // A slash would make a path ambiguous.
@@ -65,6 +66,13 @@ pub fn Tree.is_within(self, id: Id, top: Id) -> Bool {
   claim result == @covers(top, id)
 
   id == top or (@parent(id) is some(parent) and @is_within(parent, top))
+}
+
+// Returns `top` and everything below it.
+pub fn Tree.branch(self, top: Id) -> Set<Id> {
+  claim every id: Id { result.has(id) == (@has(id) and @covers(top, id)) }
+
+  Set.of(@nodes.keys().filter(id => @is_within(id, top)))
 }
 
 // Returns the names from the root down, as in "Acme/Sales/pc-01".
@@ -110,4 +118,30 @@ pub fn Tree.add(edit self, parent: Id, name: Str, kind: Kind) -> Id {
   @nodes[id] = Node { name, kind, parent, depth: @nodes[parent].depth + 1 }
   @next_id += 1
   id
+}
+
+pub fn Tree.rename(edit self, id: Id, name: Str) {
+  require @has(id)
+
+  check_name(name)
+  if @parent(id) is some(parent) { @check_free(parent, name, id) }
+  @nodes[id].name = name
+}
+
+// Fails if a member of `group` other than `id` has the name.
+fn Tree.check_free(self, group: Id, name: Str, id: Id) {
+  if @member_named(group, name) is some(holder) and holder != id { fail Problem.name_taken }
+}
+
+// Removes `top` and everything below it.
+pub fn Tree.remove(edit self, top: Id) {
+  claim if succeeds {
+    every id: Id {
+      @has(id) == ((old self).has(id) and not (old self).covers(top, id))
+    }
+  }
+
+  if top == root { fail Problem.is_root }
+  removed = @branch(top)
+  @nodes.retain((id, _) => not removed.has(id))
 }

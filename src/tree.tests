@@ -31,3 +31,13 @@ test "a computer has no members" {
   computer = tree.add(root, "pc", :computer)
   expect tree.add(computer, "mouse", :computer) fails Problem.not_a_group
 }
+
+test "a rename may change just the case, but can't take a neighbor's name" {
+  var tree = Tree.new("Acme")
+  lab = tree.add(root, "lab", :group)
+  _ = tree.add(root, "Sales", :group)
+  tree.rename(lab, "Lab")
+  expect tree.rename(lab, "sales") fails Problem.name_taken
+  expect tree.rename(root, "a/b") fails Problem.bad_name
+  expect paths(tree) == ["Acme", "Acme/Lab", "Acme/Sales"]
+}

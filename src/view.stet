@@ -3,10 +3,10 @@ import extra/term_ui as ui
 import extra/tui { Style }
 import ./app { App }
 import ./forms { NameForm }
-import ./tree { Id }
+import ./tree { Id, Problem, root }
 import ./wording { explanation, source_text, value_text }
 
-type Dialog = name(NameForm)
+type Dialog = name(NameForm) | removal
 
 pub type Screen { pub app: App, dialog: Dialog? = none }
 
@@ -31,6 +31,8 @@ pub fn show(edit screen: Screen) {
     settings_panel(edit screen.app)
   })
 
+  if ui.is_pressed(:char('u'), help: "undo") { screen.app.undo() }
+  if ui.is_pressed(:char('U'), help: "redo") { screen.app.redo() }
   if ui.is_pressed(:char('q'), help: "quit") { ui.quit() }
   status_line(screen.app)
   ui.key_help()
@@ -43,6 +45,7 @@ pub fn show(edit screen: Screen) {
 fn show_dialog(edit app: App, edit dialog: Dialog) -> Bool {
   match edit dialog {
     :name(form) => forms.name_dialog(edit app, edit form)
+    :removal => forms.removal_dialog(edit app)
   }
 }
 
@@ -68,6 +71,14 @@ fn tree_panel(edit app: App, edit dialog: Dialog?) {
 
     if ui.is_pressed(:char('g'), help: "add group") {
       dialog = :name(NameForm { purpose: :add(:group) })
+    }
+
+    if ui.is_pressed(:char('r'), help: "rename") {
+      dialog = :name(NameForm { purpose: :rename, name: app.selected_name() })
+    }
+
+    if ui.is_pressed(:char('d'), help: "delete") {
+      if app.selected == root { app.refuse(Problem.is_root.message) } else { dialog = :removal }
     }
   })
 }

@@ -63,3 +63,26 @@ test "a name that's refused stays to be corrected, or canceled" {
   expect after_typing("glab\r2\r").fleet().has("lab2")
   expect after_typing("gHall{escape}").fleet() == office
 }
+
+test "a rename starts from the old name" {
+  expect after_typing("{down}rs\r", ["Lab/pc-1"]).fleet() == [".", "Labs", "Labs/pc-1"]
+}
+
+test "a branch is deleted only after y, and its settings go with it" {
+  expect after_typing("{down}d").shows("This deletes 1 computer and 1 group.")
+  expect after_typing("{down}d\r{escape}y").fleet() == office
+  run = after_typing("{down}dy")
+  expect run.fleet() == [". proxy=a", "Sales", "Sales/pc-2 dns=x"] and not run.shows("vpn")
+}
+
+test "the top group can't be deleted" {
+  expect after_typing("d").shows("has to stay") and after_typing("dy").fleet() == office
+}
+
+test "changes can be undone and redone, until a new one is made" {
+  expect after_typing("{down}dyapc-9\ruu").fleet() == office
+  expect after_typing("{down}dyu").shows("Undone: Deleted Lab.")
+  expect after_typing("apc-1\rapc-2\ruuU", []).fleet() == [".", "pc-1"]
+  expect after_typing("apc-1\ruapc-2\rU", []).shows("nothing to redo")
+  expect after_typing("u").shows("nothing to undo")
+}

@@ -1,6 +1,6 @@
 // How values and their sources are put to the user.
 import ./fleet { Effective, Entry, Fleet }
-import ./tree { Id }
+import ./tree { Id, Tree }
 
 pub fn value_text(value: Text?) -> Text {
   text = value else return "(not set)"
@@ -37,4 +37,12 @@ pub fn explanation(fleet: Fleet, id: Id, setting: Str) -> Text {
   above = fleet.inherited(id, setting)
   if above.source is none { return origin }
   "{origin} Otherwise it would be {value_text(above.value)}, {source_text(fleet, id, above)}."
+}
+
+// Counts the ids by kind, as in "3 computers and 1 group".
+pub fn headcount(tree: Tree, ids: [Id]) -> Text {
+  computer_count = ids.count(id => tree.is_computer(id))
+  computers = computer_count.with_noun("computer", "computers")
+  if computer_count == ids.size { return computers }
+  "{computers} and {(ids.size - computer_count).with_noun("group", "groups")}"
 }
