@@ -1,6 +1,7 @@
 // The state of a session, and what each command does to it. This module doesn't draw anything.
-import ./fleet { Fleet }
+import ./fleet { Entry, Fleet }
 import ./tree { Id, Kind, root }
+import ./wording { entry_text }
 
 pub type Notice = done(Text) | refused(Text)
 
@@ -66,6 +67,11 @@ pub fn App.current_group(self) -> Id {
 
 pub fn App.selected_setting(self) -> Text? { @settings.get(@setting_row) }
 
+// If the setting is gone, the selection stays on its row.
+fn App.select_setting(edit self, setting: Str) {
+  if @settings.find_where(name => name == setting) is some(row) { @setting_row = row }
+}
+
 // Folds the selected group. If there's nothing to fold, this goes up to its parent.
 pub fn App.fold(edit self) {
   if @fleet.tree.is_computer(@selected) or @folded.has(@selected) {
@@ -82,7 +88,9 @@ pub fn App.unfold(edit self) {
 }
 
 fn App.switch_to(edit self, take fleet: Frozen<Fleet>, selected: Id) {
+  followed = @selected_setting()
   @settings = fleet.settings()
+  if followed is some(setting) { @select_setting(setting) }
   @fleet = fleet
   @revision += 1
   @select(selected)
@@ -133,4 +141,42 @@ pub fn App.remove(edit self) {
   fleet.remove(@selected) catch problem { return @refuse(problem.message) }
   parent = @fleet.tree.parent(@selected) else panic("the root can't be removed")
   @commit(Frozen.of(fleet), parent, "Deleted {@selected_name()}")
+}
+
+// Returns why the selected group or computer can't have its own say about the setting, if it can't.
+pub fn App.lock_refusal(self, setting: Str) -> Text? {
+  above = @fleet.inherited(@selected, setting)
+  if not above.is_locked { return none }
+  holder = above.source else panic("a lock has a source")
+  "{setting} is locked by {@fleet.tree.path(holder)}."
+}
+
+fn App.put(edit self, setting: Str, entry: Entry) {
+  if @lock_refusal(setting) is some(reason) { return @refuse(reason) }
+  var fleet = copy @fleet.value
+  fleet.put(@selected, setting, entry)
+  @commit(Frozen.of(fleet), @selected, "{@selected_name()} now has {setting} = {entry_text(entry)}")
+  @select_setting(setting)
+}
+
+// A lock that's held here stays on.
+pub fn App.set_value(edit self, setting: Str, value: Text?) {
+  @put(setting, Entry { value, is_locked: @fleet.entry(@selected, setting)?.is_locked else false })
+}
+
+// A value that was inherited becomes the group's own as it's locked.
+pub fn App.toggle_lock(edit self, setting: Str) {
+  if @fleet.tree.is_computer(@selected) { return @refuse("Only a group can lock a setting.") }
+  found = @fleet.effective(@selected, setting)
+  @put(setting, Entry { value: found.value, is_locked: not found.is_locked })
+}
+
+pub fn App.inherit(edit self, setting: Str) {
+  if @fleet.entry(@selected, setting) is none {
+    return @refuse("{@selected_name()} has no value of its own for {setting}.")
+  }
+
+  var fleet = copy @fleet.value
+  fleet.clear(@selected, setting)
+  @commit(Frozen.of(fleet), @selected, "{@selected_name()} now inherits {setting}")
 }

@@ -9,6 +9,13 @@ import ./wording { headcount }
 pub type Naming = add(Kind) | rename
 pub data NameForm { purpose: Naming, name: Text = "", problem: Text = "" }
 
+pub data SettingForm {
+  setting: Text = "",
+  value: Text = "",
+  is_new: Bool = true,
+  problem: Text = "",
+}
+
 fn show_problem(problem: Str) {
   if not problem.is_empty() { ui.text(problem, style: ui.theme().error) }
 }
@@ -41,6 +48,51 @@ pub fn name_dialog(edit app: App, edit form: NameForm) -> Bool {
     show_problem(form.problem)
     hint("Enter accept  Esc cancel")
   })
+
+  is_done
+}
+
+// Returns the setting's name as the fleet already spells it, so that "Proxy" can't slip past a
+// lock on "proxy".
+fn usual_spelling(app: App, typed: Str) -> Text {
+  name = unicode.trim(typed)
+  if app.settings.any(known => known == name) { return name }
+  app.settings.first_where(known => unicode.name_key(known) == unicode.name_key(name)) else name
+}
+
+pub fn setting_dialog(edit app: App, edit form: SettingForm) -> Bool {
+  var is_done = false
+  ui.dialog(
+    "setting",
+    "Set {if form.is_new { "a value" } else { form.setting }} on {app.selected_name()}",
+    gap: 1,
+    () => {
+      if form.is_new and ui.text_input("setting", edit form.setting, placeholder: "setting") {
+        ui.focus("value")
+      }
+
+      if ui.text_input("value", edit form.value, placeholder: "value") {
+        setting = if form.is_new { usual_spelling(app, form.setting) } else { form.setting }
+        problem: Text? = if setting.is_empty() {
+          "A setting needs a name."
+        } else {
+          app.lock_refusal(setting)
+        }
+
+        if problem is some(reason) {
+          form.problem = reason
+          ui.focus("setting")
+        } else {
+          app.set_value(setting, form.value)
+          is_done = true
+        }
+      }
+
+      if ui.is_pressed(:escape) { is_done = true }
+      show_problem(form.problem)
+      hint("Enter accept  Esc cancel")
+    },
+  )
 
   is_done
 }

@@ -2,11 +2,11 @@
 import extra/term_ui as ui
 import extra/tui { Style }
 import ./app { App }
-import ./forms { NameForm }
+import ./forms { NameForm, SettingForm }
 import ./tree { Id, Problem, root }
 import ./wording { explanation, source_text, value_text }
 
-type Dialog = name(NameForm) | removal
+type Dialog = name(NameForm) | setting(SettingForm) | removal
 
 pub type Screen { pub app: App, dialog: Dialog? = none }
 
@@ -28,9 +28,10 @@ pub fn show(edit screen: Screen) {
 
   ui.row(() => {
     tree_panel(edit screen.app, edit screen.dialog)
-    settings_panel(edit screen.app)
+    settings_panel(edit screen.app, edit screen.dialog)
   })
 
+  if ui.is_pressed(:char('s'), help: "set") { screen.dialog = :setting(SettingForm {}) }
   if ui.is_pressed(:char('u'), help: "undo") { screen.app.undo() }
   if ui.is_pressed(:char('U'), help: "redo") { screen.app.redo() }
   if ui.is_pressed(:char('q'), help: "quit") { ui.quit() }
@@ -45,6 +46,7 @@ pub fn show(edit screen: Screen) {
 fn show_dialog(edit app: App, edit dialog: Dialog) -> Bool {
   match edit dialog {
     :name(form) => forms.name_dialog(edit app, edit form)
+    :setting(form) => forms.setting_dialog(edit app, edit form)
     :removal => forms.removal_dialog(edit app)
   }
 }
@@ -101,7 +103,7 @@ fn tree_row(app: App, id: Id) {
   })
 }
 
-fn settings_panel(edit app: App) {
+fn settings_panel(edit app: App, edit dialog: Dialog?) {
   ui.panel(app.fleet.tree.path(app.selected), width: :fill, padding: (1, 0), () => {
     app.setting_row = ui.table_list(
       "settings",
@@ -113,7 +115,20 @@ fn settings_panel(edit app: App) {
     setting = app.selected_setting() else return
     ui.separator()
     ui.column(height: :fixed(3), () => ui.text(explanation(app.fleet.value, app.selected, setting)))
+    setting_keys(edit app, edit dialog, setting)
   })
+}
+
+fn setting_keys(edit app: App, edit dialog: Dialog?, setting: Str) {
+  if ui.is_pressed(:enter, help: "edit") {
+    if app.lock_refusal(setting) is some(reason) { return app.refuse(reason) }
+    value = app.fleet.effective(app.selected, setting).value else ""
+    dialog = :setting(SettingForm { setting, value, is_new: false })
+  }
+
+  if ui.is_pressed(:char('l'), help: "lock") { app.toggle_lock(setting) }
+  if ui.is_pressed(:char('i'), help: "inherit") { app.inherit(setting) }
+  if ui.is_pressed(:char('n'), help: "not set") { app.set_value(setting, none) }
 }
 
 fn setting_cell(app: App, setting: Str, column: Size) {

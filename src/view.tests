@@ -86,3 +86,30 @@ test "changes can be undone and redone, until a new one is made" {
   expect after_typing("apc-1\ruapc-2\rU", []).shows("nothing to redo")
   expect after_typing("u").shows("nothing to undo")
 }
+
+test "s sets a value, under the setting's usual spelling" {
+  expect after_typing("sdns\ra\r{down}s DNS\rb\r", ["pc-1"]).fleet() == [". dns=a", "pc-1 dns=b"]
+  expect after_typing("s \ra\r").shows("A setting needs a name.")
+}
+
+test "an inherited value can be overridden, turned off and inherited again" {
+  lines: List<Text> = [". dns=a", "pc-1"]
+  expect after_typing("{down}\t\rb\r", lines).fleet() == [". dns=a", "pc-1 dns=ab"]
+  expect after_typing("{down}\tn", lines).fleet() == [". dns=a", "pc-1 dns=-"]
+  expect after_typing("{down}\tni", lines).fleet() == lines
+  expect after_typing("{down}\ti", lines).shows("pc-1 has no value of its own for dns.")
+}
+
+test "a group locks the value that it has, and the lock stays on through an edit" {
+  lines: List<Text> = [". dns=a", "Lab", "Lab/pc-1"]
+  expect after_typing("{down}\tl\rb\r", lines).fleet()[1] == "Lab dns!=ab"
+  expect after_typing("{down}\tll", lines).fleet()[1] == "Lab dns=a"
+  expect after_typing("{down}{down}\tl", lines).shows("Only a group can lock a setting.")
+}
+
+test "a value can't be set below a lock, but an overruled one can be dropped" {
+  lines: List<Text> = [". vpn!=on", "Lab vpn=off"]
+  run = after_typing("{down}\t" + each("\r", "l", "n", "sVPN\rx\r"), lines)
+  expect run.shows("vpn is locked by Acme.") and run.fleet() == lines
+  expect after_typing("{down}\ti", lines).fleet() == [". vpn!=on", "Lab"]
+}
