@@ -20,6 +20,12 @@ pub fn Fleet.settings(self) -> List<Text> {
     if @entry(id, setting) is not none { result.has(setting) }
   }
 
+  claim every id: Id, setting: Text {
+    result.has(setting) or resolved(self, id, setting) == Effective {}
+  } by {
+    source_is_true(self, id, setting)
+  }
+
   var names = Set<Text>()
   for _, own in @entries { names.extend(own.keys()) }
 
@@ -54,9 +60,6 @@ pub fn Fleet.effective(self, id: Id, setting: Str) -> Effective {
 
 // Returns what the setting would come to here if there were no entry for it here.
 pub fn Fleet.inherited(self, id: Id, setting: Str) -> Effective {
-  claim result
-    == if @tree.parent(id) is some(parent) { resolved(self, parent, setting) } else { Effective {} }
-
   if @tree.parent(id) is some(parent) { @effective(parent, setting) } else { Effective {} }
 }
 

@@ -27,6 +27,7 @@ pub table Problem | message: Str {
   name_taken      | "That group already has a member with this name."
   not_a_group     | "Only a group can have members."
   is_root         | "The top group has to stay where it is."
+  inside_itself   | "A group can't move into its own branch."
 }
 
 // A slash would make a path ambiguous.
@@ -144,4 +145,45 @@ pub fn Tree.remove(edit self, top: Id) {
   if top == root { fail Problem.is_root }
   removed = @branch(top)
   @nodes.retain((id, _) => not removed.has(id))
+}
+
+// Says that `top` has gone to a group outside its branch, and that all else is where it was.
+pub spec fn is_moved(before: Tree, after: Tree, top: Id, destination: Id) -> Bool {
+  not before.covers(top, destination) and every id: Id {
+    after.has(id) == before.has(id)
+      and after.is_computer(id) == before.is_computer(id)
+      and after.parent(id) == if id == top { destination } else { before.parent(id) }
+  }
+}
+
+pub fn Tree.reparent(edit self, top: Id, destination: Id) {
+  require @has(top) and @has(destination)
+  claim if succeeds { is_moved(old self, self, top, destination) }
+
+  if top == root { fail Problem.is_root }
+  if @is_computer(destination) { fail Problem.not_a_group }
+  if @is_within(destination, top) { fail Problem.inside_itself }
+  @check_free(destination, @name(top), top)
+
+  var nodes = shifted(@nodes, @branch(top), @depth(destination) + 1 - @depth(top))
+  nodes[top].parent = destination
+  @nodes = nodes
+}
+
+// Adds `levels` to the depth of everything in `branch`.
+fn shifted(nodes: Map<Id, Node>, branch: Set<Id>, levels: Int) -> Map<Id, Node> {
+  claim every id: Id { result.has(id) == nodes.has(id) }
+  claim every id, node in result {
+    was = nodes[id]
+    node.kind == was.kind
+      and node.parent == was.parent
+      and node.depth == was.depth + if branch.has(id) { levels } else { 0 }
+  }
+
+  var changed = copy nodes
+  for id, edit node in changed {
+    if branch.has(id) { node.depth += levels }
+  }
+
+  changed
 }

@@ -1,0 +1,161 @@
+// Moving a branch, so that it either adopts its new surroundings or keeps its behavior. Both return
+// a new fleet, which can be previewed before it takes the old one's place.
+part proofs/move
+
+import ./fleet { Entry, Fleet, resolved, same_entries_except }
+import ./tree { Id, is_moved }
+
+// The branch keeps its own entries, and inherits everything else from `destination`.
+pub fn adopting(fleet: Fleet, top: Id, destination: Id) -> Fleet {
+  require fleet.tree.has(top) and fleet.tree.has(destination)
+  claim if succeeds { is_moved(fleet.tree, result.tree, top, destination) }
+  claim if succeeds { identical(result.entries, fleet.entries) }
+
+  var moved = copy fleet
+  moved.tree.reparent(top, destination)
+  moved
+}
+
+// A lock at or above the destination, and something in the branch that has another value.
+pub data Conflict { setting: Text, holder: Id, locked_value: Text?, member: Id }
+
+pub type Outcome = kept(Fleet) | refused(List<Conflict>)
+
+// Says that the conflict names the winning lock at `destination`, and that the lock would change a
+// value in the branch. No override could stop it, since the highest lock wins.
+pub spec fn prevents(fleet: Fleet, top: Id, destination: Id, conflict: Conflict) -> Bool {
+  lock = resolved(fleet, destination, conflict.setting)
+  lock.is_locked
+    and lock.source == conflict.holder
+    and lock.value == conflict.locked_value
+    and fleet.tree.has(conflict.member)
+    and fleet.tree.covers(top, conflict.member)
+    and resolved(fleet, conflict.member, conflict.setting).value != lock.value
+}
+
+// Adds overrides at the top of the branch, so that no value changes.
+pub fn keeping(fleet: Fleet, top: Id, destination: Id) -> Outcome {
+  require fleet.tree.has(top) and fleet.tree.has(destination)
+  claim if succeeds {
+    match result {
+      :kept(moved) =>
+        is_moved(fleet.tree, moved.tree, top, destination) and same_values(fleet, moved)
+      :refused(found) => not found.is_empty()
+        and every conflict in found { prevents(fleet, top, destination, conflict) }
+    }
+  }
+
+  var moved = adopting(fleet, top, destination)
+  found = conflicts(fleet, top, destination)
+  if not found.is_empty() { return :refused(found) }
+
+  add_overrides(edit moved, fleet, top, destination)
+  prove every id: Id, setting: Text {
+    if fleet.tree.has(id) {
+      resolved(moved, id, setting).value == resolved(fleet, id, setting).value
+    }
+  } by {
+    value_is_kept(fleet, moved, top, destination, id, setting)
+  }
+
+  :kept(moved)
+}
+
+pub spec fn same_values(before: Fleet, after: Fleet) -> Bool {
+  every id: Id, setting: Text {
+    if before.tree.has(id) {
+      resolved(after, id, setting).value == resolved(before, id, setting).value
+    }
+  }
+}
+
+spec fn is_clear(fleet: Fleet, top: Id, destination: Id, setting: Str) -> Bool {
+  lock = resolved(fleet, destination, setting)
+  not lock.is_locked or every id: Id {
+    if fleet.tree.has(id) and fleet.tree.covers(top, id) {
+      resolved(fleet, id, setting).value == lock.value
+    }
+  }
+}
+
+// Returns a conflict for each setting that has any.
+fn conflicts(fleet: Fleet, top: Id, destination: Id) -> List<Conflict> {
+  claim every conflict in result { prevents(fleet, top, destination, conflict) }
+  claim if result.is_empty() {
+    every setting: Text { is_clear(fleet, top, destination, setting) }
+  }
+
+  // Computers come first, since one of those makes the best example.
+  members = fleet.tree.branch(top).keys().sorted_by(id => not fleet.tree.is_computer(id))
+  settings = fleet.settings()
+  var found = List<Conflict>()
+  for at, setting in settings {
+    invariant every conflict in found { prevents(fleet, top, destination, conflict) }
+    invariant if found.is_empty() {
+      every done in settings[..at] { is_clear(fleet, top, destination, done) }
+    }
+
+    lock = fleet.effective(destination, setting)
+    if not lock.is_locked { continue }
+    holder = lock.source else panic("a lock has a source")
+    if members.first_where(id => fleet.effective(id, setting).value != lock.value) is some(member) {
+      found.push(Conflict { setting, holder, locked_value: lock.value, member })
+    }
+  }
+
+  found
+}
+
+// Says that `own`, as the entry of `top` under `destination`, makes it behave as it does now. A
+// group that leaves a lock has to take the lock along, or the values that it overruled would wake
+// up.
+spec fn compensates(own: Entry?, fleet: Fleet, top: Id, destination: Id, setting: Str) -> Bool {
+  offered = resolved(fleet, destination, setting)
+  now = resolved(fleet, top, setting)
+  got = own else Entry { value: offered.value }
+  offered.is_locked
+    or (got.value == now.value
+      and got.is_locked == (now.is_locked and not fleet.tree.is_computer(top)))
+}
+
+// Returns the entry that `top` needs under `destination`, or none if what it has will do.
+fn override_for(fleet: Fleet, top: Id, destination: Id, setting: Str) -> Entry? {
+  claim compensates(result else fleet.entry(top, setting), fleet, top, destination, setting)
+
+  offered = fleet.effective(destination, setting)
+  if offered.is_locked { return none }
+
+  now = fleet.effective(top, setting)
+  wanted = Entry { value: now.value, is_locked: now.is_locked and not fleet.tree.is_computer(top) }
+  unaided = fleet.entry(top, setting) else Entry { value: offered.value }
+  if unaided == wanted { none } else { wanted }
+}
+
+fn add_overrides(edit moved: Fleet, fleet: Fleet, top: Id, destination: Id) {
+  proved require identical(moved.entries, fleet.entries)
+  claim identical(moved.tree, old moved.tree)
+  claim every id: Id, setting: Text {
+    id == top or moved.entry(id, setting) == fleet.entry(id, setting)
+  }
+
+  claim every setting: Text {
+    compensates(moved.entry(top, setting), fleet, top, destination, setting)
+  }
+
+  settings = fleet.settings()
+  for at, setting in settings {
+    invariant identical(moved.tree, old moved.tree)
+    invariant every id: Id, name: Text {
+      id == top or moved.entry(id, name) == fleet.entry(id, name)
+    }
+
+    invariant every name: Text {
+      compensates(moved.entry(top, name), fleet, top, destination, name)
+        or (not settings[..at].has(name) and moved.entry(top, name) == fleet.entry(top, name))
+    }
+
+    if override_for(fleet, top, destination, setting) is some(entry) {
+      moved.put(top, setting, entry)
+    }
+  }
+}

@@ -1,0 +1,110 @@
+import ./helpers {
+  Setting, Sprout, describe, fleet_of, grow, id_of, lineage, model_source, model_value,
+}
+import ./tree { Problem, root }
+
+// Moves the branch into New.
+fn keep(lines: [Text], name: Str) -> Outcome {
+  fleet = fleet_of(lines)
+  keeping(fleet, id_of(fleet, name), id_of(fleet, "New"))
+}
+
+fn kept(lines: [Text], name: Str) -> List<Text> {
+  :kept(moved) = keep(lines, name) else panic("it was refused")
+  describe(moved)
+}
+
+test "a branch that adopts takes its new surroundings, and keeps its own values" {
+  fleet = fleet_of(["New dns=b proxy=b", "Old dns=a", "Old/Lab proxy=c", "Old/Lab/pc-1"])
+  moved = adopting(fleet, id_of(fleet, "Lab"), id_of(fleet, "New"))
+  computer = id_of(moved, "pc-1")
+  expect moved.tree.path(computer) == "Acme/New/Lab/pc-1"
+  expect moved.effective(computer, "dns").value == "b"
+    and moved.effective(computer, "proxy").value == "c"
+}
+
+test "keeping adds only the overrides that are needed, even for a value that wasn't set" {
+  expect kept([". zone=a", "New dns=b proxy=a vpn=on", "Old dns=a proxy=a", "Old/Lab/pc-1"], "Lab")
+    == [
+      ". zone=a",
+      "New dns=b proxy=a vpn=on",
+      "New/Lab dns=a vpn=-",
+      "New/Lab/pc-1",
+      "Old dns=a proxy=a",
+    ]
+}
+
+test "a group takes along the lock that it leaves, and a computer takes the value" {
+  lines: List<Text> = ["New", "Old vpn!=on", "Old/Lab", "Old/Lab/pc-1 vpn=off"]
+  expect kept(lines, "Lab")
+    == [".", "New", "New/Lab vpn!=on", "New/Lab/pc-1 vpn=off", "Old vpn!=on"]
+  expect kept(lines, "pc-1") == [".", "New", "New/pc-1 vpn=on", "Old vpn!=on", "Old/Lab"]
+}
+
+test "a lock that agrees with the whole branch is no obstacle" {
+  expect kept(["New vpn!=on", "Lab vpn=on", "Lab/pc-1"], "Lab")
+    == [".", "New vpn!=on", "New/Lab vpn=on", "New/Lab/pc-1"]
+}
+
+test "a refusal names the highest lock on each setting, and a computer that it would change" {
+  fleet =
+    fleet_of(["EU vpn!=on", "EU/New dns!=a vpn!=off", "Lab vpn=on", "Lab/pc-1", "Lab/pc-2 vpn=off"])
+  expect keeping(fleet, id_of(fleet, "Lab"), id_of(fleet, "New")) is :refused(found)
+    and found == [
+      Conflict {
+        setting: "dns",
+        holder: id_of(fleet, "New"),
+        locked_value: "a",
+        member: id_of(fleet, "pc-1"),
+      },
+      Conflict {
+        setting: "vpn",
+        holder: id_of(fleet, "EU"),
+        locked_value: "on",
+        member: id_of(fleet, "pc-2"),
+      },
+    ]
+}
+
+test "a move into the branch itself, a computer or a taken name is refused" {
+  fleet = fleet_of(["Lab/Inner/pc-1", "pc-1"])
+  (lab, inner) = (id_of(fleet, "Lab"), id_of(fleet, "Inner"))
+  expect keeping(fleet, lab, each(lab, inner)) fails Problem.inside_itself
+  expect keeping(fleet, root, lab) fails Problem.is_root
+  expect adopting(fleet, id_of(fleet, "pc-1"), root) fails Problem.name_taken
+  expect adopting(fleet, inner, fleet.tree.outline()[4]) fails Problem.not_a_group
+}
+
+test "by the model, a move keeps every value unless a lock forbids it" (
+  sprouts: List<Sprout>,
+  picks: (u8, u8),
+) {
+  fleet = grow(sprouts)
+  ids = fleet.tree.outline()
+  top = ids[Int(picks.0) % ids.size]
+  groups = ids.filter(id => not fleet.tree.is_computer(id) and not lineage(fleet, id).has(top))
+  if groups.is_empty() { return }
+  destination = groups[Int(picks.1) % groups.size]
+
+  is_forbidden = Setting.all.any(setting => {
+    source = model_source(fleet, destination, setting.name) else return false
+    lock = fleet.entries[source][setting.name]
+    lock.is_locked
+      and ids.any(
+        id => lineage(fleet, id).has(top) and model_value(fleet, id, setting.name) != lock.value
+      )
+  })
+
+  :kept(moved) = keeping(fleet, top, destination) else {
+    expect is_forbidden
+    return
+  }
+
+  expect not is_forbidden and moved.tree.parent(top) == destination
+  for id in ids {
+    expect moved.tree.depth(id) == lineage(moved, id).size - 1
+    for setting in Setting.all {
+      expect model_value(moved, id, setting.name) == model_value(fleet, id, setting.name)
+    }
+  }
+}
