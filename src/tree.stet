@@ -95,17 +95,17 @@ pub fn Tree.member_named(self, group: Id, name: Str) -> Id? {
 // Returns every id in reading order: a group, then its subgroups' branches and then its computers,
 // each by name.
 pub fn Tree.outline(self) -> List<Id> {
-  var by_name = @nodes.keys()
-  by_name.sort_by(id => (@is_computer(id), unicode.name_key(@name(id))))
-  members = by_name.group_by(id => @parent(id))
+  claim every id: Id { result.has(id) == @has(id) }
 
-  var ordered = List<Id>(), waiting: List<Id> = [root]
-  while waiting.pop() is some(id) {
-    ordered.push(id)
-    if members.get(id) is some(below) { waiting.append(below.reversed()) }
-  }
+  places = Map.of(@nodes.keys(), id => (id, @place(id)))
+  @nodes.keys().sorted_by(id => places[id][..])
+}
 
-  ordered
+// Returns a key that sorts in reading order, which has a step for each level from the root down.
+fn Tree.place(self, id: Id) -> List<(Bool, Text)> {
+  var steps: List<(Bool, Text)> = if @parent(id) is some(parent) { @place(parent) } else { [] }
+  steps.push((@is_computer(id), unicode.name_key(@name(id))))
+  steps
 }
 
 pub fn Tree.add(edit self, parent: Id, name: Str, kind: Kind) -> Id {

@@ -1,0 +1,97 @@
+// The differences between two versions of a fleet. A preview compares the fleet with the very one
+// that would replace it, so it can't drift from what the command does.
+import ./fleet { Effective, Entry, Fleet, resolved }
+import ./tree { Id }
+
+pub data ValueChange { id: Id, setting: Text, before: Effective, after: Effective }
+pub data EntryChange { id: Id, setting: Text, before: Entry?, after: Entry? }
+
+pub spec fn is_real(change: ValueChange, before: Fleet, after: Fleet) -> Bool {
+  change.before == resolved(before, change.id, change.setting)
+    and change.after == resolved(after, change.id, change.setting)
+    and change.before.value != change.after.value
+}
+
+// Says that if the value differs, it's in the list.
+pub spec fn is_accounted_for(
+  changes: [ValueChange],
+  before: Fleet,
+  after: Fleet,
+  id: Id,
+  setting: Str,
+) -> Bool {
+  resolved(before, id, setting).value == resolved(after, id, setting).value
+    or any change in changes { change.id == id and change.setting == setting }
+}
+
+fn settings_in_either(before: Fleet, after: Fleet) -> List<Text> {
+  claim every id: Id, setting: Text {
+    result.has(setting) or resolved(before, id, setting) == resolved(after, id, setting)
+  }
+
+  Set.of(before.settings() + after.settings()).keys().sorted()
+}
+
+// Returns each effective value that differs, on groups as well as computers, in reading order.
+pub fn value_changes(before: Fleet, after: Fleet) -> List<ValueChange> {
+  claim every change in result { is_real(change, before, after) }
+  claim every id: Id, setting: Text {
+    if after.tree.has(id) { is_accounted_for(result, before, after, id, setting) }
+  }
+
+  settings = settings_in_either(before, after)
+  ids = after.tree.outline()
+  var changes = List<ValueChange>()
+  for at, id in ids {
+    invariant every change in changes { is_real(change, before, after) }
+    invariant every done in ids[..at] {
+      every setting in settings { is_accounted_for(changes, before, after, done, setting) }
+    }
+
+    changes.append(value_changes_at(before, after, id, settings))
+  }
+
+  changes
+}
+
+fn value_changes_at(before: Fleet, after: Fleet, id: Id, settings: [Text]) -> List<ValueChange> {
+  claim every change in result { is_real(change, before, after) }
+  claim every setting in settings { is_accounted_for(result, before, after, id, setting) }
+
+  var changes = List<ValueChange>()
+  for at, setting in settings {
+    invariant every change in changes { is_real(change, before, after) }
+    invariant every done in settings[..at] { is_accounted_for(changes, before, after, id, done) }
+
+    change = ValueChange {
+      id,
+      setting,
+      before: before.effective(id, setting),
+      after: after.effective(id, setting),
+    }
+
+    if change.before.value != change.after.value { changes.push(change) }
+  }
+
+  changes
+}
+
+// Returns each entry that was added, replaced or removed, in reading order.
+pub fn entry_changes(before: Fleet, after: Fleet) -> List<EntryChange> {
+  settings = settings_in_either(before, after)
+  var changes = List<EntryChange>()
+  for id in after.tree.outline() {
+    for setting in settings {
+      change = EntryChange {
+        id,
+        setting,
+        before: before.entry(id, setting),
+        after: after.entry(id, setting),
+      }
+
+      if change.before != change.after { changes.push(change) }
+    }
+  }
+
+  changes
+}
