@@ -3,10 +3,11 @@ import extra/term_ui as ui
 import extra/tui { Style }
 import ./app { App }
 import ./forms { NameForm, SettingForm }
+import ./picker { Picker }
 import ./tree { Id, Problem, root }
 import ./wording { explanation, source_text, value_text }
 
-type Dialog = name(NameForm) | setting(SettingForm) | removal
+type Dialog = name(NameForm) | setting(SettingForm) | removal | find(Picker)
 
 pub type Screen { pub app: App, dialog: Dialog? = none }
 
@@ -32,6 +33,11 @@ pub fn show(edit screen: Screen) {
   })
 
   if ui.is_pressed(:char('s'), help: "set") { screen.dialog = :setting(SettingForm {}) }
+  if ui.is_pressed(:char('/'), help: "find") {
+    tree = screen.app.fleet.tree
+    screen.dialog = :find(Picker.new(tree, tree.outline()))
+  }
+
   if ui.is_pressed(:char('u'), help: "undo") { screen.app.undo() }
   if ui.is_pressed(:char('U'), help: "redo") { screen.app.redo() }
   if ui.is_pressed(:char('q'), help: "quit") { ui.quit() }
@@ -48,7 +54,14 @@ fn show_dialog(edit app: App, edit dialog: Dialog) -> Bool {
     :name(form) => forms.name_dialog(edit app, edit form)
     :setting(form) => forms.setting_dialog(edit app, edit form)
     :removal => forms.removal_dialog(edit app)
+    :find(picker) => find_dialog(edit app, edit picker)
   }
+}
+
+fn find_dialog(edit app: App, edit picker: Picker) -> Bool {
+  answer = picker.show("Find a group or a computer")
+  if answer is :picked(id) { app.select(id) }
+  answer is not :waiting
 }
 
 pub fn warning(message: Str) { ui.text(message, style: Style { color: :red, bold: true }) }

@@ -113,3 +113,10 @@ test "a value can't be set below a lock, but an overruled one can be dropped" {
   expect run.shows("vpn is locked by Acme.") and run.fleet() == lines
   expect after_typing("{down}\ti", lines).fleet() == [". vpn!=on", "Lab"]
 }
+
+test "/ finds by any words of a path, even inside a folded group" {
+  expect after_typing("{left}/SAL pc\r").app.selected_name() == "pc-2"
+  expect after_typing("/pc{down}\r").app.selected_name() == "pc-2"
+  expect after_typing("/zzz\r").shows("Nothing matches.")
+  expect after_typing("/pc{escape}").app.selected_name() == "Acme"
+}
