@@ -101,7 +101,7 @@ fn App.checkpoint(self, summary: Str) -> Checkpoint {
 }
 
 // Every command ends here, with the fleet that it made and the id to select in that.
-fn App.commit(edit self, take fleet: Frozen<Fleet>, selected: Id, summary: Str) {
+pub fn App.commit(edit self, take fleet: Frozen<Fleet>, selected: Id, summary: Str) {
   @past.push(@checkpoint(summary))
   @undone.clear()
   @switch_to(fleet, selected)

@@ -3,11 +3,13 @@ import extra/term_ui as ui
 import extra/tui { Style }
 import ./app { App }
 import ./forms { NameForm, SettingForm }
+import ./move_dialog { MoveDialog }
 import ./picker { Picker }
+import ./previews
 import ./tree { Id, Problem, root }
 import ./wording { explanation, source_text, value_text }
 
-type Dialog = name(NameForm) | setting(SettingForm) | removal | find(Picker)
+type Dialog = name(NameForm) | setting(SettingForm) | removal | find(Picker) | move(MoveDialog)
 
 pub type Screen { pub app: App, dialog: Dialog? = none }
 
@@ -55,6 +57,7 @@ fn show_dialog(edit app: App, edit dialog: Dialog) -> Bool {
     :setting(form) => forms.setting_dialog(edit app, edit form)
     :removal => forms.removal_dialog(edit app)
     :find(picker) => find_dialog(edit app, edit picker)
+    :move(move) => move.show(edit app)
   }
 }
 
@@ -80,6 +83,14 @@ fn tree_panel(edit app: App, edit dialog: Dialog?) {
     app.select_row(row)
     if ui.is_pressed(:left) { app.fold() }
     if ui.is_pressed(:right) { app.unfold() }
+    if ui.is_pressed(:char('m'), help: "move") {
+      if MoveDialog.open(app) is some(move) {
+        dialog = :move(move)
+      } else {
+        app.refuse("There's no other group that {app.selected_name()} could move into.")
+      }
+    }
+
     if ui.is_pressed(:char('a'), help: "add computer") {
       dialog = :name(NameForm { purpose: :add(:computer) })
     }
@@ -126,8 +137,7 @@ fn settings_panel(edit app: App, edit dialog: Dialog?) {
       (row, column) => setting_cell(app, app.settings[row], column),
     )
     setting = app.selected_setting() else return
-    ui.separator()
-    ui.column(height: :fixed(3), () => ui.text(explanation(app.fleet.value, app.selected, setting)))
+    previews.details(explanation(app.fleet.value, app.selected, setting))
     setting_keys(edit app, edit dialog, setting)
   })
 }

@@ -120,3 +120,42 @@ test "/ finds by any words of a path, even inside a folded group" {
   expect after_typing("/zzz\r").shows("Nothing matches.")
   expect after_typing("/pc{escape}").app.selected_name() == "Acme"
 }
+
+// These keys choose to move Lab into Sales.
+const lab_into_sales = "/Lab\rmSales\r"
+const campus: List<Text> = [".", "Old proxy=a", "Old/Lab", "Old/Lab/pc-1", "Sales proxy=b"]
+
+test "a move is previewed, and nothing changes until y" {
+  run = after_typing("{lab_into_sales}\r{down}", campus)
+  expect run.shows("2 values change, on 1 computer and 1 group.") and run.shows("pc-1 proxy a b")
+  expect run.shows("Acme/Old/Lab/pc-1: proxy goes from a (from Old) to b (from Sales).")
+  expect run.fleet() == campus
+  expect after_typing("{lab_into_sales}{escape}{escape}y", campus).fleet() == campus
+}
+
+test "a move adopts its surroundings or keeps its behavior, as chosen" {
+  expect after_typing("{lab_into_sales}kay", campus).fleet()
+    == [".", "Old proxy=a", "Sales proxy=b", "Sales/Lab", "Sales/Lab/pc-1"]
+  expect after_typing("{lab_into_sales}k", campus).shows("Lab proxy (inherited) a")
+  expect after_typing("{lab_into_sales}ky", campus).fleet()
+    == [".", "Old proxy=a", "Sales proxy=b", "Sales/Lab proxy=a", "Sales/Lab/pc-1"]
+  expect after_typing("{lab_into_sales}kyu", campus).fleet() == campus
+}
+
+test "a move that can't keep its behavior is refused with the lock, and can still adopt" {
+  run = after_typing("/Sales\rmLab\rky")
+  expect run.shows("Refused, because of 1 lock.") and run.fleet() == office
+  expect run.shows("Acme/Lab locks vpn to on,") and run.shows("but Acme/Sales/pc-2 has (not set).")
+  expect after_typing("/Sales\rmLab\rkyay").fleet().has("Lab/Sales")
+}
+
+test "a move isn't offered into the branch itself, or onto a taken name" {
+  expect after_typing("m").shows("There's no other group that Acme could move into.")
+  expect after_typing("{down}mLab", campus).shows("Nothing matches.")
+  expect after_typing("/pc\rmB\r", ["A/pc-1", "B/pc-1"]).shows("already has a member")
+}
+
+test "a long preview scrolls to its last change" {
+  lines = List.filled_by(100, n => "Lab/pc-{n.zero_pad(2)}") + campus[4..]
+  expect after_typing("{lab_into_sales}\x1b[F", lines).shows("pc-99 proxy (not set) b")
+}

@@ -23,6 +23,12 @@ pub fn source_text(fleet: Fleet, id: Id, found: Effective) -> Text {
   "{if found.is_locked { "locked by" } else { "from" }} {fleet.tree.name(source)}"
 }
 
+// Gives a value with its source, as in "on (locked by Lab)".
+pub fn sourced_text(fleet: Fleet, id: Id, found: Effective) -> Text {
+  if found.source is none { return value_text(found.value) }
+  "{value_text(found.value)} ({source_text(fleet, id, found)})"
+}
+
 // Says in full what a setting comes to at `id`, and what it overrides or is overruled by.
 pub fn explanation(fleet: Fleet, id: Id, setting: Str) -> Text {
   found = fleet.effective(id, setting)
@@ -36,7 +42,7 @@ pub fn explanation(fleet: Fleet, id: Id, setting: Str) -> Text {
 
   above = fleet.inherited(id, setting)
   if above.source is none { return origin }
-  "{origin} Otherwise it would be {value_text(above.value)}, {source_text(fleet, id, above)}."
+  "{origin} Otherwise it would be {sourced_text(fleet, id, above)}."
 }
 
 // Counts the ids by kind, as in "3 computers and 1 group".

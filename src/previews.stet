@@ -1,0 +1,88 @@
+// Tables of what a command would change. A cell may be cut short, so the selected row is spelled
+// out below.
+import extra/term_ui as ui
+import extra/tui { Style }
+import ./changes { EntryChange, ValueChange }
+import ./fleet { Entry, Fleet }
+import ./wording { entry_text, sourced_text, value_text }
+
+const columns = [
+  ui.TableColumn { title: "Where" },
+  ui.TableColumn { title: "Setting" },
+  ui.TableColumn { title: "Now" },
+  ui.TableColumn { title: "After" },
+]
+
+pub fn details(text: Str) {
+  ui.separator()
+  ui.column(height: :fixed(3), () => ui.text(text))
+}
+
+// Returns the selected row.
+pub fn value_table(before: Fleet, after: Fleet, changes: [ValueChange], selected: Size) -> Size {
+  row = ui.table_list(
+    "values",
+    columns,
+    changes.size,
+    selected,
+    takes_focus: false,
+    (at, column) => {
+      change = changes[at]
+      match column {
+        0 => ui.label(after.tree.name(change.id), style: Style {
+          bold: not after.tree.is_computer(change.id),
+        })
+        1 => ui.label(change.setting)
+        2 => ui.label(value_text(change.before.value))
+        else => ui.label(value_text(change.after.value), style: Style {
+          color: if change.after.is_locked { :yellow } else { :cyan },
+        })
+      }
+    },
+  )
+
+  if changes.get(row) is some(change) {
+    details(
+      "{before.tree.path(change.id)}: {change.setting} goes from {sourced_text(before, change.id, change.before)} to {sourced_text(after, change.id, change.after)}."
+    )
+  }
+
+  row
+}
+
+fn own_text(entry: Entry?) -> Text {
+  if entry is some(own) { entry_text(own) } else { "(inherited)" }
+}
+
+// Returns the selected row.
+pub fn entry_table(after: Fleet, changes: [EntryChange], selected: Size) -> Size {
+  row = ui.table_list(
+    "entries",
+    columns,
+    changes.size,
+    selected,
+    takes_focus: false,
+    (at, column) => {
+      change = changes[at]
+      match column {
+        0 => ui.label(after.tree.name(change.id), style: Style {
+          bold: not after.tree.is_computer(change.id),
+        })
+        1 => ui.label(change.setting)
+        2 => ui.label(own_text(change.before), style: Style { dim: change.before is none })
+        else => ui.label(
+          own_text(change.after),
+          style: if change.after is none { Style { dim: true } } else { Style { color: :green } },
+        )
+      }
+    },
+  )
+
+  if changes.get(row) is some(change) {
+    details(
+      "{after.tree.path(change.id)}: {change.setting} goes from {own_text(change.before)} to {own_text(change.after)}."
+    )
+  }
+
+  row
+}
