@@ -14,6 +14,8 @@ pub fn Fleet.new(root_name: Str) -> Fleet { Fleet { tree: Tree.new(root_name) } 
 
 pub fn Fleet.entry(self, id: Id, setting: Str) -> Entry? { (try @entries.get(id)).get(setting) }
 
+pub fn Fleet.entry_count(self) -> Int { @entries.map((_, own) => own.size).sum() }
+
 // Returns the name of every setting that has an entry anywhere, in order.
 pub fn Fleet.settings(self) -> List<Text> {
   claim every id: Id, setting: Text {

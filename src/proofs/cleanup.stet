@@ -1,0 +1,53 @@
+// Why each step of cleanup is safe. Both lemmas go by induction up the tree.
+part of cleanup
+
+proof fn lift_reaches_only_followers(
+  before: Fleet,
+  after: Fleet,
+  group: Id,
+  setting: Str,
+  id: Id,
+  name: Text,
+) {
+  require identical(after.tree, before.tree) and same_entries_except(after, before, group, setting)
+  require not resolved(before, group, setting).is_locked and not locks(after, group, setting)
+  claim if name == setting and follows(before, id, group, setting) {
+    not resolved(before, id, name).is_locked and not resolved(after, id, name).is_locked
+  } else {
+    resolved(after, id, name) == resolved(before, id, name)
+  }
+
+  decreases before.tree.depth(id)
+
+  if before.tree.parent(id) is some(parent) {
+    lift_reaches_only_followers(before, after, group, setting, parent, name)
+  }
+}
+
+proof fn drop_changes_no_value(
+  before: Fleet,
+  after: Fleet,
+  holder: Id,
+  setting: Str,
+  id: Id,
+  name: Text,
+) {
+  require identical(after.tree, before.tree) and same_entries_except(after, before, holder, setting)
+  require after.entry(holder, setting) is none
+  require before.entry(holder, setting) is some(own)
+    and not own.is_locked
+    and own.value
+      == if before.tree.parent(holder) is some(parent) {
+        resolved(before, parent, setting).value
+      } else {
+        none
+      }
+
+  claim resolved(after, id, name).value == resolved(before, id, name).value
+  claim resolved(after, id, name).is_locked == resolved(before, id, name).is_locked
+  decreases before.tree.depth(id)
+
+  if before.tree.parent(id) is some(parent) {
+    drop_changes_no_value(before, after, holder, setting, parent, name)
+  }
+}
