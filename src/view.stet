@@ -2,6 +2,7 @@
 import extra/term_ui as ui
 import extra/tui { Style }
 import ./app { App }
+import ./cleanup_dialog { CleanupDialog }
 import ./forms { NameForm, SettingForm }
 import ./move_dialog { MoveDialog }
 import ./picker { Picker }
@@ -9,7 +10,13 @@ import ./previews
 import ./tree { Id, Problem, root }
 import ./wording { explanation, source_text, value_text }
 
-type Dialog = name(NameForm) | setting(SettingForm) | removal | find(Picker) | move(MoveDialog)
+type Dialog =
+  | name(NameForm)
+  | setting(SettingForm)
+  | removal
+  | find(Picker)
+  | move(MoveDialog)
+  | cleanup(CleanupDialog)
 
 pub type Screen { pub app: App, dialog: Dialog? = none }
 
@@ -35,6 +42,14 @@ pub fn show(edit screen: Screen) {
   })
 
   if ui.is_pressed(:char('s'), help: "set") { screen.dialog = :setting(SettingForm {}) }
+  if ui.is_pressed(:char('c'), help: "clean up") {
+    if CleanupDialog.open(screen.app.fleet.value) is some(cleanup) {
+      screen.dialog = :cleanup(cleanup)
+    } else {
+      screen.app.notice = :done("Nothing can be lifted without changing a computer or a lock.")
+    }
+  }
+
   if ui.is_pressed(:char('/'), help: "find") {
     tree = screen.app.fleet.tree
     screen.dialog = :find(Picker.new(tree, tree.outline()))
@@ -58,6 +73,7 @@ fn show_dialog(edit app: App, edit dialog: Dialog) -> Bool {
     :removal => forms.removal_dialog(edit app)
     :find(picker) => find_dialog(edit app, edit picker)
     :move(move) => move.show(edit app)
+    :cleanup(cleanup) => cleanup.show(edit app)
   }
 }
 

@@ -159,3 +159,13 @@ test "a long preview scrolls to its last change" {
   lines = List.filled_by(100, n => "Lab/pc-{n.zero_pad(2)}") + campus[4..]
   expect after_typing("{lab_into_sales}\x1b[F", lines).shows("pc-99 proxy (not set) b")
 }
+
+test "a cleanup is previewed, made on y and can be undone" {
+  lines: List<Text> = [".", "pc-1 dns=a", "pc-2 dns=a"]
+  run = after_typing("c", lines)
+  expect run.shows("from 2 stored values to 1.") and run.fleet() == lines
+  expect run.shows("Acme dns (inherited) a") and run.shows("pc-2 dns a (inherited)")
+  expect after_typing("cy", lines).fleet() == [". dns=a", "pc-1", "pc-2"]
+  expect after_typing(each("c{escape}y", "cyu"), lines).fleet() == lines
+  expect after_typing("cyc", lines).shows("Nothing can be lifted")
+}
