@@ -9,13 +9,17 @@ import terminal
 import extra/term_ui as ui
 import ./app { App }
 import ./document
+import ./export
 import ./storage { DataFile }
 import ./view
 
 // Organizes the settings that computers inherit from nested groups, and keeps them in FILE.
-data Options { file: cli.File }
+data Options {
+  file: cli.File,
+  export_to: cli.File?,  // where x writes the export, in place of effective-settings.csv
+}
 
-Options is cli.Cli { file as "FILE" }
+Options is cli.Cli { file as "FILE", export_to as "--export-to CSV" }
 
 // How long the program has to finish after a signal such as SIGTERM.
 const time_to_stop = 5s
@@ -40,13 +44,36 @@ fn State.save(edit self, path: Path) {
 }
 
 // After a failure the session goes on, with a warning that stays until a save succeeds.
+fn State.save_or_warn(edit self, path: Path) {
+  @save(path) catch e { @save_problem = "{e}" }
+}
+
 fn autosave(edit state: State, path: Path) {
-  if not state.is_saved()
-      and ui.every("save", if state.save_problem is none { save_delay } else { retry_delay }) {
-    state.save(path) catch e { state.save_problem = "{e}" }
+  delay = if state.save_problem is none { save_delay } else { retry_delay }
+  if not state.is_saved() and ui.every("save", delay) { state.save_or_warn(path) }
+  if state.save_problem is some(problem) { view.warning("Not saved: {problem}") }
+}
+
+fn write_export(edit state: State, options: Options) {
+  // A new tree is saved first, since only files that exist can be compared.
+  state.save_or_warn(options.file.path())
+  edit app = state.screen.app
+  if app.fleet.tree.nodes.all((_, node) => node.kind is :group) {
+    return app.refuse("There are no computers to export.")
   }
 
-  if state.save_problem is some(problem) { view.warning("Not saved: {problem}") }
+  path: Path = options.export_to?.path() else "effective-settings.csv"
+  {
+    if io.is_same_file(path, options.file.path()) {
+      return app.refuse("Not exported: that would overwrite the tree.")
+    }
+
+    io.save(path, export.to_csv(app.fleet.value))
+  } catch e {
+    return app.refuse("Not exported: {e}")
+  }
+
+  app.notice = :done("Exported every computer's settings to {path.display()}.")
 }
 
 // Takes over the terminal, runs the view until it ends, and then puts the terminal back.
@@ -57,6 +84,7 @@ fn run_on_screen(edit state: State, options: Options) -> ui.Ending {
       ui.Options { uses_alt: false },
       (edit draft, edit provider) => with ui.View = edit provider {
         view.show(edit draft.screen)
+        if ui.is_pressed(:char('x'), help: "export") { write_export(edit draft, options) }
         autosave(edit draft, options.file.path())
       },
     )

@@ -57,3 +57,23 @@ test "work that can't be saved is warned of, and printed at the end" {
   expect main() == 1
   expect Stdout.out.contains("Not saved") and Stdout.out.contains(`"path": "All/pc-1"`)
 }
+
+test "x writes the export, where --export-to says" {
+  run_as_written()
+  (arguments, written) =
+    each(("office.json", "effective-settings.csv"), ("office.json --export-to out.csv", "out.csv"))
+  Env.arguments = arguments.words().map(word => Text(word))
+  Stdin.after(1s, "sdns\ra\rapc-1\rxq")
+  expect main() == 0 and Fs.files[written].ends_with("All/pc-1,dns,a,yes,All,no\r\n")
+}
+
+test "the export never takes the tree's place" {
+  run_as_written()
+  Env.arguments = ["office.json", "--export-to", "./office.json"]
+
+  // The file may not have been made yet.
+  Stdin.after(1s, each("apc-1\r", "apc-1\rx", "xapc-1\r"))
+  Stdin.after(2s, "x")
+  Stdin.after(3s, "q")
+  expect main() == 0 and on_disk() == [".", "pc-1"] and Stdout.out.contains("Not exported")
+}
