@@ -46,7 +46,9 @@ pub fn show(edit screen: Screen) {
     if CleanupDialog.open(screen.app.fleet.value) is some(cleanup) {
       screen.dialog = :cleanup(cleanup)
     } else {
-      screen.app.notice = :done("Nothing can be lifted without changing a computer or a lock.")
+      screen.app.notice = :done(
+        "Nothing to clean up. A repeated value stays put while a neighbor inherits that setting."
+      )
     }
   }
 
@@ -99,6 +101,7 @@ fn tree_panel(edit app: App, edit dialog: Dialog?) {
     app.select_row(row)
     if ui.is_pressed(:left) { app.fold() }
     if ui.is_pressed(:right) { app.unfold() }
+    if ui.is_pressed(:tab, help: "settings") { ui.focus("settings") }
     if ui.is_pressed(:char('m'), help: "move") {
       if MoveDialog.open(app) is some(move) {
         dialog = :move(move)
@@ -152,6 +155,7 @@ fn settings_panel(edit app: App, edit dialog: Dialog?) {
       app.setting_row,
       (row, column) => setting_cell(app, app.settings[row], column),
     )
+    if ui.is_pressed(:tab, help: "tree") { ui.focus("tree") }
     setting = app.selected_setting() else return
     previews.details(explanation(app.fleet.value, app.selected, setting))
     setting_keys(edit app, edit dialog, setting)

@@ -167,5 +167,10 @@ test "a cleanup is previewed, made on y and can be undone" {
   expect run.shows("Acme dns (inherited) a") and run.shows("pc-2 dns a (inherited)")
   expect after_typing("cy", lines).fleet() == [". dns=a", "pc-1", "pc-2"]
   expect after_typing(each("c{escape}y", "cyu"), lines).fleet() == lines
-  expect after_typing("cyc", lines).shows("Nothing can be lifted")
+  expect after_typing("cyc", lines).shows("Nothing to clean up.")
+}
+
+test "Tab goes between the panels, and the help says so" {
+  expect after_typing("").shows("tab settings") and after_typing("\t").shows("tab tree")
+  expect after_typing("\t\t{down}").app.selected_name() == "Lab"
 }
