@@ -1,4 +1,5 @@
 // A Session runs the view with no terminal.
+import ./document
 import ./helpers { describe, fleet_of }
 
 const down = "\x1b[B"
@@ -173,4 +174,23 @@ test "a cleanup is previewed, made on y and can be undone" {
 test "Tab goes between the panels, and the help says so" {
   expect after_typing("").shows("tab settings") and after_typing("\t").shows("tab tree")
   expect after_typing("\t\t{down}").app.selected_name() == "Lab"
+}
+
+type Side = Int where 1 <= it <= 120
+
+test "whatever is pressed on any screen, the fleet reads back and can be undone" (
+  choices: [u8; 60],
+  size: (Side, Side),
+) {
+  var screen = Screen.new(App.new(fleet_of(office))), session = ui.Session.new(size)
+  for choice in choices {
+    _ = session.render((edit provider) => with ui.View = edit provider { show(edit screen) })
+    events = session.active_events().filter(event => event is not :key(:char('q'), _))
+    session.send_event(events[Int(choice) % events.size])
+  }
+
+  fleet = screen.app.fleet.value
+  expect describe(document.decode(document.encode(fleet))) == describe(fleet)
+  for _ in choices { screen.app.undo() }
+  expect describe(screen.app.fleet.value) == office
 }

@@ -1,21 +1,68 @@
-// Types into the built program, PROGRAM, on a terminal of its own, and checks what it draws.
-//
-// Keep this to starting, a key or two and quitting. Test whole screens with a ui.Session.
+// Types into the built program, PROGRAM, on a terminal of its own. It cleans up a fleet of 2,000
+// computers and moves a branch, and checks that the export has the same values afterward.
+import csv
 import exec
+import io
 import net
 import settings
 import tasks
 import extra/tui
 
-// Plays the program's output on `screen`, which is a terminal emulator, until that shows `text`.
-fn wait_for(terminal: net.Conn, edit screen: tui.Pane, text: Str) {
+const site_count = 10
+const teams_per_site = 10
+const computers_per_team = 20
+const setting_count = 40
+
+fn node(path: Str, kind: Str, values: [Text]) -> Text {
+  "\{\"path\":\"{path}\",\"kind\":\"{kind}\",\"settings\":\{{values.join(",")}}}"
+}
+
+// Half of the settings come from a computer's site. The others are repeated throughout its team.
+fn large_fleet() -> Text {
+  var nodes: List<Text> = [node("Acme", "group", [])]
+  for site in 0..site_count {
+    nodes.push(
+      node(
+        "Acme/site{site}",
+        "group",
+        List.filled_by(setting_count / 2, n => "\"a{n}\":\"{site}\""),
+      )
+    )
+    for team in 0..teams_per_site {
+      path = "Acme/site{site}/team{site}{team}"
+      nodes.push(node(path, "group", []))
+      for desk in 0..computers_per_team {
+        nodes.push(
+          node(
+            "{path}/pc{site}{team}-{desk}",
+            "computer",
+            List.filled_by(setting_count / 2, n => "\"b{n}\":\"{team}\""),
+          )
+        )
+      }
+    }
+  }
+
+  "\{\"nodes\":[{nodes.join(",")}]}"
+}
+
+// Returns each row's computer, setting and value, without the groups that the computer is in.
+fn exported_values() -> List<Text> {
+  rows = csv.rows(io.read_text("effective-settings.csv"), ',')
+  rows[1..].map(row => "{row[0].cut_last('/').1 else row[0]} {row[1]} {row[2]}").sorted()
+}
+
+// Types the keys, and plays the program's output on `screen` until that shows `text`.
+fn press(terminal: net.Conn, edit screen: tui.Pane, keys: Str, text: Str) {
+  terminal.add(keys.bytes)
   while not screen.frame(0).text().contains(text) {
-    output = tasks.limit_waits(10s, () => terminal.next()) catch _ { none }
+    output = tasks.limit_waits(30s, () => terminal.next()) catch _ { none }
     _ = screen.push(output else panic("it didn't show {text}, but {screen.frame(0).text()}"))
   }
 }
 
 fn main() {
+  io.save("office.json", large_fleet())
   program = settings.program("PROGRAM") else panic("PROGRAM isn't set")
   options = exec.Start {
     input: :terminal,
@@ -28,12 +75,26 @@ fn main() {
   :started(child) = exec.start("{program} office.json", options) else panic("it didn't start")
   terminal = Exec.stream(child, :input) else panic("it has no terminal")
   var screen = tui.Pane.new(80, 24, 0)
-  wait_for(terminal, edit screen, "▾ All")
-  terminal.add("\x1b[D".bytes)
-  wait_for(terminal, edit screen, "▸ All")
-  terminal.add("q".bytes)
+  press(terminal, edit screen, "", "▾ Acme")
+  press(terminal, edit screen, "x", "Exported")
+  before = exported_values()
+  if before.size != site_count * teams_per_site * computers_per_team * setting_count {
+    panic("the export has {before.size} rows")
+  }
+
+  // The sites keep their 200 values. Each of the other 20 settings ends up on 90 teams, and on Acme
+  // for the 10 teams that share a value.
+  press(terminal, edit screen, "cy", "Cleaned up from 40,200 stored values to 2,020.")
+  press(terminal, edit screen, "/team00\rmsite9\r", "420 values change")
+  press(terminal, edit screen, "ky", "keeping its behavior")
+  press(terminal, edit screen, "x", "Exported")
+  if exported_values() != before { panic("a value changed") }
 
   // Read to the end, since it can't end while the terminal's buffer is full.
-  while tasks.limit_waits(10s, () => terminal.next()) is not none {}
+  terminal.add("q".bytes)
+  while tasks.limit_waits(30s, () => terminal.next()) is not none {}
   if not exec.wait_for_end(child) is :exited(0) { panic("it didn't end cleanly") }
+  if not io.read_text("office.json").contains("Acme/site9/team00") {
+    panic("the move wasn't saved")
+  }
 }
