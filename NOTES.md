@@ -21,3 +21,26 @@
 5. No move loses a computer, or puts a group inside itself.
 6. The export lists every computer's settings with their true sources.
 7. What I saved is what I get back, and a save never overwrites someone else's changes.
+
+## Other rules
+- There's one top group, which can be renamed but not moved or deleted.
+- A name is unique in its group, whatever its case, so either kind of move is refused if the name is
+  taken. A name has no slash, no control character and no space at either end.
+- Only a group can lock. Locking an inherited value makes it the group's own.
+- A value can't be entered below a lock. One that was already there is kept, shown as overruled, and
+  applies again once the lock is gone.
+- A setting that's typed in another case takes the spelling that's already in use. In the file, a
+  setting's name is exact. Values are exact text, and an empty one is different from "not set".
+- A move's preview lists groups as well as computers. It leaves out a value that stays the same and
+  only gets another source or lock.
+- Cleanup covers the whole tree. A group takes the commonest value among the overrides nearest below
+  it, if two or more share it, and a tie favors the value that the group has. So a group's own value
+  can change, and with it what a computer that's added later gets.
+- Cleanup also drops an override that equals what it would inherit. It leaves alone any value that a
+  lock overrules.
+- Undo goes back to the start of the session.
+- If a save fails, or someone else has changed the file, a warning stays up and the save is retried.
+  If it still fails at the end, the tree is printed as JSON and the exit code is 1.
+- A file that isn't valid is refused, and left as it is.
+- The export has a row for each setting that applies to a computer, or one blank row if none does. A
+  cell that a spreadsheet would run as a formula gets a ' in front.
