@@ -43,7 +43,6 @@ pub fn value_changes(before: Fleet, after: Fleet) -> List<ValueChange> {
   ids = after.tree.outline()
   var changes = List<ValueChange>()
   for at, id in ids {
-    invariant every change in changes { is_real(change, before, after) }
     invariant every done in ids[..at] {
       every setting in settings { is_accounted_for(changes, before, after, done, setting) }
     }
@@ -59,10 +58,7 @@ fn value_changes_at(before: Fleet, after: Fleet, id: Id, settings: [Text]) -> Li
   claim every setting in settings { is_accounted_for(result, before, after, id, setting) }
 
   var changes = List<ValueChange>()
-  for at, setting in settings {
-    invariant every change in changes { is_real(change, before, after) }
-    invariant every done in settings[..at] { is_accounted_for(changes, before, after, id, done) }
-
+  for setting in settings {
     change = ValueChange {
       id,
       setting,

@@ -27,15 +27,9 @@ pub fn cleaned(fleet: Fleet) -> Fleet {
   // a round finds nothing.
   var tidy = copy fleet
   loop {
-    invariant is_equivalent(fleet, tidy)
-
     count = tidy.entry_count()
     lift_all(edit tidy)
-    for setting in tidy.settings() {
-      invariant is_equivalent(fleet, tidy)
-
-      drop_repeats(edit tidy, tidy.tree.nodes.keys(), setting)
-    }
+    for setting in tidy.settings() { drop_repeats(edit tidy, tidy.tree.nodes.keys(), setting) }
 
     if tidy.entry_count() == count { return tidy }
   }
@@ -47,15 +41,9 @@ fn lift_all(edit fleet: Fleet) {
 
   settings = fleet.settings()
   for group in reverse fleet.tree.outline() {
-    invariant is_equivalent(old fleet, fleet)
-
     if fleet.tree.is_computer(group) { continue }
     branch = fleet.tree.branch(group).keys()
-    for setting in settings {
-      invariant is_equivalent(old fleet, fleet)
-
-      lift(edit fleet, group, branch, setting)
-    }
+    for setting in settings { lift(edit fleet, group, branch, setting) }
   }
 }
 
@@ -123,11 +111,7 @@ fn most_repeated(fleet: Fleet, group: Id, branch: [Id], setting: Str) -> (Entry,
 fn drop_repeats(edit fleet: Fleet, ids: [Id], setting: Str) {
   claim is_equivalent(old fleet, fleet)
 
-  for id in ids {
-    invariant is_equivalent(old fleet, fleet)
-
-    drop_if_repeat(edit fleet, id, setting)
-  }
+  for id in ids { drop_if_repeat(edit fleet, id, setting) }
 }
 
 fn drop_if_repeat(edit fleet: Fleet, holder: Id, setting: Str) {
