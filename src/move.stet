@@ -3,13 +3,14 @@
 part proofs/move
 
 import ./fleet { Entry, Fleet, resolved, same_entries_except }
-import ./tree { Id, is_moved }
+import ./tree { Id, Problem, is_moved }
 
 // The branch keeps its own entries, and inherits everything else from `destination`.
 pub fn adopting(fleet: Fleet, top: Id, destination: Id) -> Fleet {
   require fleet.tree.has(top) and fleet.tree.has(destination)
   claim if succeeds { is_moved(fleet.tree, result.tree, top, destination) }
   claim if succeeds { identical(result.entries, fleet.entries) }
+  claim if fails Problem(problem) { fleet.tree.blocks_move(problem, top, destination) }
 
   var moved = copy fleet
   moved.tree.reparent(top, destination)
@@ -44,6 +45,8 @@ pub fn keeping(fleet: Fleet, top: Id, destination: Id) -> Outcome {
         and every conflict in found { prevents(fleet, top, destination, conflict) }
     }
   }
+
+  claim if fails Problem(problem) { fleet.tree.blocks_move(problem, top, destination) }
 
   var moved = adopting(fleet, top, destination)
   found = conflicts(fleet, top, destination)

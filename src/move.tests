@@ -108,3 +108,11 @@ test "by the model, a move keeps every value unless a lock forbids it" (
     }
   }
 }
+
+test "a name is taken whatever its case, but not by the branch itself" {
+  fleet = fleet_of(["Lab/pc-A", "New/pc-a", "New/pc-2"])
+  (computer, new) = (id_of(fleet, "pc-A"), id_of(fleet, "New"))
+  expect adopting(fleet, computer, new) fails Problem.name_taken
+  expect keeping(fleet, computer, new) fails Problem.name_taken
+  expect describe(adopting(fleet, id_of(fleet, "pc-2"), new)) == describe(fleet)
+}

@@ -22,6 +22,14 @@ pub type Tree { pub readonly nodes: Map<Id, Node>, next_id: Int }
     }
   }
 
+  // The file and the export name everything by its path, so no two may have the same one.
+  claim every _, node in @nodes { is_valid_name(node.name) }
+  claim every id, node in @nodes {
+    every other_id, other in @nodes {
+      id == other_id or node.parent != other.parent or not is_same_name(node.name, other.name)
+    }
+  }
+
 pub table Problem | message: Str {
   bad_name        | "A name can't be blank, have a / or a control character, or have a space at an end."
   name_taken      | "That group already has a member with this name."
@@ -31,10 +39,21 @@ pub table Problem | message: Str {
 }
 
 // A slash would make a path ambiguous.
-fn check_name(name: Str) {
+pub fn is_valid_name(name: Str) -> Bool {
   is_tidy = not name.is_empty() and unicode.trim(name) == name
-  if not is_tidy or name.has('/') or name.char_list().any(char => char.is_unsafe_to_print()) {
-    fail Problem.bad_name
+  is_tidy and not name.has('/') and not name.char_list().any(char => char.is_unsafe_to_print())
+}
+
+fn check_name(name: Str) {
+  if not is_valid_name(name) { fail Problem.bad_name }
+}
+
+spec fn is_same_name(a: Str, b: Str) -> Bool { unicode.name_key(a) == unicode.name_key(b) }
+
+// Says that a member of `group` other than `own` has the name.
+pub spec fn Tree.is_taken(self, group: Id, name: Str, own: Id?) -> Bool {
+  any id, node in @nodes {
+    id != own and node.parent == group and is_same_name(node.name, name)
   }
 }
 
@@ -84,6 +103,12 @@ pub fn Tree.path(self, id: Id) -> Text {
 
 // Names that differ only in case count as the same.
 pub fn Tree.member_named(self, group: Id, name: Str) -> Id? {
+  claim match result {
+    some(id) =>
+      @nodes.get(id) is some(node) and node.parent == group and is_same_name(node.name, name)
+    none => not @is_taken(group, name, none)
+  }
+
   key = unicode.name_key(name)
   for id, node in @nodes {
     if node.parent == group and unicode.name_key(node.name) == key { return id }
@@ -131,6 +156,8 @@ pub fn Tree.rename(edit self, id: Id, name: Str) {
 
 // Fails if a member of `group` other than `id` has the name.
 fn Tree.check_free(self, group: Id, name: Str, id: Id) {
+  claim fails == @is_taken(group, name, id)
+
   if @member_named(group, name) is some(holder) and holder != id { fail Problem.name_taken }
 }
 
@@ -147,25 +174,48 @@ pub fn Tree.remove(edit self, top: Id) {
   @nodes.retain((id, _) => not removed.has(id))
 }
 
-// Says that `top` has gone to a group outside its branch, and that all else is where it was.
+// Says that `top` has gone to a group outside its branch, that all else is where it was, and that
+// everything has kept its name.
 pub spec fn is_moved(before: Tree, after: Tree, top: Id, destination: Id) -> Bool {
   not before.covers(top, destination) and every id: Id {
     after.has(id) == before.has(id)
       and after.is_computer(id) == before.is_computer(id)
+      and after.nodes.get(id)?.name == before.nodes.get(id)?.name
       and after.parent(id) == if id == top { destination } else { before.parent(id) }
+  }
+}
+
+// Says that the problem really stands in the way of the move.
+pub spec fn Tree.blocks_move(self, problem: Problem, top: Id, destination: Id) -> Bool {
+  match problem {
+    :is_root => top == root
+    :not_a_group => @is_computer(destination)
+    :inside_itself => @covers(top, destination)
+    :name_taken => @nodes.get(top) is some(node) and @is_taken(destination, node.name, top)
+    :bad_name => false
   }
 }
 
 pub fn Tree.reparent(edit self, top: Id, destination: Id) {
   require @has(top) and @has(destination)
   claim if succeeds { is_moved(old self, self, top, destination) }
+  claim if fails Problem(problem) { @blocks_move(problem, top, destination) }
+  claim if fails { identical(self, old self) }
 
   if top == root { fail Problem.is_root }
   if @is_computer(destination) { fail Problem.not_a_group }
   if @is_within(destination, top) { fail Problem.inside_itself }
   @check_free(destination, @name(top), top)
 
-  var nodes = shifted(@nodes, @branch(top), @depth(destination) + 1 - @depth(top))
+  branch = @branch(top)
+  prove not branch.has(destination) and branch.has(top)
+
+  // Everything but `top` shifts along with its group, so it stays one level below that.
+  prove every id, node in @nodes {
+    if id != top and node.parent is some(parent) { branch.has(id) == branch.has(parent) }
+  }
+
+  var nodes = shifted(@nodes, branch, @depth(destination) + 1 - @depth(top))
   nodes[top].parent = destination
   @nodes = nodes
 }
@@ -175,7 +225,8 @@ fn shifted(nodes: Map<Id, Node>, branch: Set<Id>, levels: Int) -> Map<Id, Node> 
   claim every id: Id { result.has(id) == nodes.has(id) }
   claim every id, node in result {
     was = nodes[id]
-    node.kind == was.kind
+    node.name == was.name
+      and node.kind == was.kind
       and node.parent == was.parent
       and node.depth == was.depth + if branch.has(id) { levels } else { 0 }
   }
