@@ -126,13 +126,13 @@ pub fn App.redo(edit self) {
 
 pub fn App.add(edit self, name: Str, kind: Kind) {
   var fleet = copy @fleet.value
-  id = fleet.tree.add(@current_group(), name, kind)
+  id = fleet.add(@current_group(), name, kind)
   @commit(Frozen.of(fleet), id, "Added {name}")
 }
 
 pub fn App.rename(edit self, name: Str) {
   var fleet = copy @fleet.value
-  fleet.tree.rename(@selected, name)
+  fleet.rename(@selected, name)
   @commit(Frozen.of(fleet), @selected, "Renamed {@selected_name()} to {name}")
 }
 

@@ -55,9 +55,7 @@ pub fn decode(bytes: [u8]) -> Fleet {
     (above, some(name)) =
       node.path.cut_last('/') else fail invalid(node, "There's already a top group.")
     parent = ids.get(above) else fail invalid(node, "Its group isn't listed.")
-    id = fleet.tree.add(parent, name, node.kind) catch problem {
-      fail invalid(node, problem.message)
-    }
+    id = fleet.add(parent, name, node.kind) catch problem { fail invalid(node, problem.message) }
 
     ids[node.path] = id
     put_entries(edit fleet, id, node)

@@ -1,5 +1,5 @@
 // The settings on a tree, and how they're inherited.
-import ./tree { Id, Tree }
+import ./tree { Id, Kind, Problem, Tree, is_added, is_moved, is_removed, is_renamed, root }
 
 // What one group or computer says about a setting. A value of none means "not set", and overrides
 // a value above it as any other does.
@@ -8,7 +8,12 @@ pub data Entry { value: Text?, is_locked: Bool = false }
 // What a setting comes to at a group or a computer, and whose entry decided that.
 pub data Effective { value: Text? = none, source: Id? = none, is_locked: Bool = false }
 
-pub type Fleet { pub tree: Tree, pub readonly entries: Map<Id, Map<Text, Entry>> = Map() }
+pub type Fleet { pub readonly tree: Tree, pub readonly entries: Map<Id, Map<Text, Entry>> = Map() }
+  claim every id, _ in @entries { @tree.has(id) }
+  // Only a group can lock. A file that said otherwise would be refused when it's next opened.
+  claim every id, own in @entries {
+    every _, entry in own { not (entry.is_locked and @tree.is_computer(id)) }
+  }
 
 pub fn Fleet.new(root_name: Str) -> Fleet { Fleet { tree: Tree.new(root_name) } }
 
@@ -87,8 +92,45 @@ pub fn Fleet.clear(edit self, id: Id, setting: Str) {
   if edit @entries.get(id) is some(own) { own.swap_remove(setting) }
 }
 
+pub fn Fleet.add(edit self, parent: Id, name: Str, kind: Kind) -> Id {
+  require @tree.has(parent)
+  claim succeeds == (old @tree).can_add(parent, name)
+  claim if succeeds { is_added(old @tree, @tree, result, parent, name, kind) }
+  claim identical(@entries, old @entries)
+
+  @tree.add(parent, name, kind)
+}
+
+pub fn Fleet.rename(edit self, id: Id, name: Str) {
+  require @tree.has(id)
+  claim succeeds == (old @tree).can_rename(id, name)
+  claim if succeeds { is_renamed(old @tree, @tree, id, name) }
+  claim identical(@entries, old @entries)
+
+  @tree.rename(id, name)
+}
+
+pub fn Fleet.reparent(edit self, top: Id, destination: Id) {
+  require @tree.has(top) and @tree.has(destination)
+  claim if succeeds { is_moved(old @tree, @tree, top, destination) }
+  claim if fails Problem(problem) { (old @tree).blocks_move(problem, top, destination) }
+  claim identical(@entries, old @entries)
+
+  @tree.reparent(top, destination)
+}
+
+// Says that the branch of `top` is gone, and that all else has the same place, name and entries.
+pub spec fn is_without(before: Fleet, after: Fleet, top: Id) -> Bool {
+  is_removed(before.tree, after.tree, top) and every id: Id, setting: Text {
+    if after.tree.has(id) { after.entry(id, setting) == before.entry(id, setting) }
+  }
+}
+
 // Removes `top` and everything below it, along with their entries.
 pub fn Fleet.remove(edit self, top: Id) {
+  claim fails == (top == root)
+  claim if succeeds { is_without(old self, self, top) }
+
   @tree.remove(top)
   @entries.retain((id, _) => @tree.has(id))
 }

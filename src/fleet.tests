@@ -1,5 +1,4 @@
 import ./helpers { Setting, Sprout, fleet_of, grow, id_of, model_source, model_value }
-import ./tree { root }
 
 test "a computer takes the nearest value above it" {
   fleet = fleet_of([". proxy=a dns=a", "Sales proxy=b", "Sales/pc-1", "Lab proxy=c"])

@@ -13,7 +13,7 @@ pub fn fleet_of(lines: [Text]) -> Fleet {
     for name in words[0].split('/') {
       if name == "." { continue }
       kind: Kind = if name.starts_with("pc") { :computer } else { :group }
-      id = fleet.tree.member_named(id, name) else fleet.tree.add(id, name, kind)
+      id = fleet.tree.member_named(id, name) else fleet.add(id, name, kind)
     }
 
     for word in words[1..] {
@@ -63,7 +63,7 @@ pub fn grow(sprouts: [Sprout]) -> Fleet {
     id = if at == 0 {
       root
     } else {
-      fleet.tree.add(parent, "n{at}", if sprout.is_group { :group } else { :computer })
+      fleet.add(parent, "n{at}", if sprout.is_group { :group } else { :computer })
     }
 
     if at > 0 and sprout.is_group { groups.push(id) }

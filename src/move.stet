@@ -13,7 +13,7 @@ pub fn adopting(fleet: Fleet, top: Id, destination: Id) -> Fleet {
   claim if fails Problem(problem) { fleet.tree.blocks_move(problem, top, destination) }
 
   var moved = copy fleet
-  moved.tree.reparent(top, destination)
+  moved.reparent(top, destination)
   moved
 }
 

@@ -133,8 +133,32 @@ fn Tree.place(self, id: Id) -> List<(Bool, Text)> {
   steps
 }
 
+// Says that the two trees are the same, apart from `id`.
+pub spec fn same_nodes_except(a: Tree, b: Tree, id: Id) -> Bool {
+  every other: Id { other == id or a.nodes.get(other) == b.nodes.get(other) }
+}
+
+pub spec fn is_added(before: Tree, after: Tree, id: Id, parent: Id, name: Str, kind: Kind) -> Bool {
+  not before.has(id)
+    and same_nodes_except(before, after, id)
+    and after.nodes.get(id) is some(node)
+    and node.name == name
+    and node.kind == kind
+    and node.parent == parent
+}
+
+pub spec fn Tree.can_add(self, parent: Id, name: Str) -> Bool {
+  is_valid_name(name) and not @is_computer(parent) and not @is_taken(parent, name, none)
+}
+
 pub fn Tree.add(edit self, parent: Id, name: Str, kind: Kind) -> Id {
   require @has(parent)
+  claim succeeds == (old self).can_add(parent, name)
+  claim if succeeds {
+    is_added(old self, self, result, parent, name, kind)
+  } else {
+    identical(self, old self)
+  }
 
   check_name(name)
   if @is_computer(parent) { fail Problem.not_a_group }
@@ -146,8 +170,23 @@ pub fn Tree.add(edit self, parent: Id, name: Str, kind: Kind) -> Id {
   id
 }
 
+pub spec fn is_renamed(before: Tree, after: Tree, id: Id, name: Str) -> Bool {
+  same_nodes_except(before, after, id)
+    and before.nodes.get(id) is some(was)
+    and after.nodes.get(id) is some(node)
+    and node.name == name
+    and node.kind == was.kind
+    and node.parent == was.parent
+}
+
+pub spec fn Tree.can_rename(self, id: Id, name: Str) -> Bool {
+  is_valid_name(name) and not (@parent(id) is some(parent) and @is_taken(parent, name, id))
+}
+
 pub fn Tree.rename(edit self, id: Id, name: Str) {
   require @has(id)
+  claim succeeds == (old self).can_rename(id, name)
+  claim if succeeds { is_renamed(old self, self, id, name) } else { identical(self, old self) }
 
   check_name(name)
   if @parent(id) is some(parent) { @check_free(parent, name, id) }
@@ -161,13 +200,17 @@ fn Tree.check_free(self, group: Id, name: Str, id: Id) {
   if @member_named(group, name) is some(holder) and holder != id { fail Problem.name_taken }
 }
 
+// Says that the branch of `top` is gone, and that all else is as it was.
+pub spec fn is_removed(before: Tree, after: Tree, top: Id) -> Bool {
+  every id: Id {
+    after.nodes.get(id) == if before.covers(top, id) { none } else { before.nodes.get(id) }
+  }
+}
+
 // Removes `top` and everything below it.
 pub fn Tree.remove(edit self, top: Id) {
-  claim if succeeds {
-    every id: Id {
-      @has(id) == ((old self).has(id) and not (old self).covers(top, id))
-    }
-  }
+  claim fails == (top == root)
+  claim if succeeds { is_removed(old self, self, top) } else { identical(self, old self) }
 
   if top == root { fail Problem.is_root }
   removed = @branch(top)

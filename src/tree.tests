@@ -41,3 +41,13 @@ test "a rename may change just the case, but can't take a neighbor's name" {
   expect tree.rename(root, "a/b") fails Problem.bad_name
   expect paths(tree) == ["Acme", "Acme/Lab", "Acme/Sales"]
 }
+
+test "a branch is removed whole, but the top group stays" {
+  var tree = Tree.new("Acme")
+  lab = tree.add(root, "Lab", :group)
+  _ = tree.add(tree.add(lab, "Inner", :group), "pc-1", :computer)
+  _ = tree.add(root, "pc-2", :computer)
+  expect tree.remove(root) fails Problem.is_root
+  tree.remove(lab)
+  expect paths(tree) == ["Acme", "Acme/pc-2"]
+}
