@@ -1,4 +1,6 @@
 // The state of a session, and what each command does to it. This module doesn't draw anything.
+part proofs/app
+
 import ./fleet { Entry, Fleet }
 import ./tree { Id, Kind, root }
 import ./wording { entry_text }
@@ -24,6 +26,44 @@ pub type App {
   pub notice: Notice? = none,
   past: List<Checkpoint> = [],
   undone: List<Checkpoint> = [],
+}
+  // Saving goes by the revision, so a change that didn't raise it would never be saved.
+  claim every method {
+    @revision > old @revision or (@revision == old @revision and identical(@fleet, old @fleet))
+  }
+  // Undo can always go back to the start of the session.
+  claim every method except [switch_to] {
+    identical(first_fleet(@past, @fleet), first_fleet(old @past, old @fleet))
+  }
+
+spec fn first_fleet(past: [Checkpoint], present: Frozen<Fleet>) -> Frozen<Fleet> {
+  if past.is_empty() { present } else { past[0].fleet }
+}
+
+// Says that the fleet is the same, and so is what can be undone and redone.
+pub spec fn is_unchanged(before: App, after: App) -> Bool {
+  identical(after.fleet, before.fleet)
+    and identical(after.past, before.past)
+    and identical(after.undone, before.undone)
+    and after.revision == before.revision
+}
+
+// Says that `longer` is `shorter` with one more checkpoint, which holds `fleet`.
+spec fn is_stacked(longer: [Checkpoint], shorter: [Checkpoint], fleet: Frozen<Fleet>) -> Bool {
+  longer.size == shorter.size + 1
+    and identical(longer[..shorter.size], shorter)
+    and identical(longer[shorter.size].fleet, fleet)
+}
+
+// Says that one command lies between the two, and can be undone.
+pub spec fn is_one_step(before: App, after: App) -> Bool {
+  is_stacked(after.past, before.past, before.fleet) and after.undone.is_empty()
+}
+
+// Says that `earlier` is one undo away from `later`, which is one redo away from it.
+pub spec fn is_one_undo(later: App, earlier: App) -> Bool {
+  is_stacked(later.past, earlier.past, earlier.fleet)
+    and is_stacked(earlier.undone, later.undone, later.fleet)
 }
 
 pub fn App.new(take fleet: Fleet) -> App {
@@ -102,6 +142,8 @@ fn App.checkpoint(self, summary: Str) -> Checkpoint {
 
 // Every command ends here, with the fleet that it made and the id to select in that.
 pub fn App.commit(edit self, take fleet: Frozen<Fleet>, selected: Id, summary: Str) {
+  claim identical(@fleet, old fleet) and is_one_step(old self, self)
+
   @past.push(@checkpoint(summary))
   @undone.clear()
   @switch_to(fleet, selected)
@@ -111,6 +153,12 @@ pub fn App.commit(edit self, take fleet: Frozen<Fleet>, selected: Id, summary: S
 pub fn App.refuse(edit self, reason: Str) { @notice = :refused(reason) }
 
 pub fn App.undo(edit self) {
+  claim if (old @past).is_empty() {
+    is_unchanged(old self, self)
+  } else {
+    is_one_undo(old self, self)
+  }
+
   earlier = @past.pop() else return @refuse("There's nothing to undo.")
   @undone.push(@checkpoint(earlier.summary))
   @switch_to(earlier.fleet, earlier.selected)
@@ -118,6 +166,12 @@ pub fn App.undo(edit self) {
 }
 
 pub fn App.redo(edit self) {
+  claim if (old @undone).is_empty() {
+    is_unchanged(old self, self)
+  } else {
+    is_one_undo(self, old self)
+  }
+
   later = @undone.pop() else return @refuse("There's nothing to redo.")
   @past.push(@checkpoint(later.summary))
   @switch_to(later.fleet, later.selected)
