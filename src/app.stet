@@ -1,8 +1,8 @@
 // The state of a session, and what each command does to it. This module doesn't draw anything.
 part proofs/app
 
-import ./fleet { Entry, Fleet }
-import ./tree { Id, Kind, root }
+import ./fleet { Entry, Fleet, is_edit_of, is_without, locks, resolved }
+import ./tree { Id, Kind, is_added, is_renamed, root }
 import ./wording { entry_text }
 
 pub type Notice = done(Text) | refused(Text)
@@ -179,26 +179,67 @@ pub fn App.redo(edit self) {
 }
 
 pub fn App.add(edit self, name: Str, kind: Kind) {
+  spec group = (old @current_group())
+  claim succeeds == (old @fleet).tree.can_add(group, name)
+  claim if fails {
+    is_unchanged(old self, self)
+  } else {
+    is_one_step(old self, self)
+      and is_added((old @fleet).tree, @fleet.tree, @selected, group, name, kind)
+  }
+
+  claim identical(@fleet.entries, (old @fleet).entries)
+
   var fleet = copy @fleet.value
   id = fleet.add(@current_group(), name, kind)
   @commit(Frozen.of(fleet), id, "Added {name}")
 }
 
 pub fn App.rename(edit self, name: Str) {
+  claim succeeds == (old @fleet).tree.can_rename(old @selected, name)
+  claim if fails {
+    is_unchanged(old self, self)
+  } else {
+    is_one_step(old self, self) and is_renamed((old @fleet).tree, @fleet.tree, old @selected, name)
+  }
+
+  claim identical(@fleet.entries, (old @fleet).entries)
+
   var fleet = copy @fleet.value
   fleet.rename(@selected, name)
   @commit(Frozen.of(fleet), @selected, "Renamed {@selected_name()} to {name}")
 }
 
 pub fn App.remove(edit self) {
+  claim if old @selected == root {
+    is_unchanged(old self, self)
+  } else {
+    is_one_step(old self, self) and is_without(old @fleet.value, @fleet.value, old @selected)
+  }
+
   var fleet = copy @fleet.value
   fleet.remove(@selected) catch problem { return @refuse(problem.message) }
   parent = @fleet.tree.parent(@selected) else panic("the root can't be removed")
   @commit(Frozen.of(fleet), parent, "Deleted {@selected_name()}")
 }
 
+// Says that a higher group has locked the setting for what's selected.
+spec fn App.is_below_lock(self, setting: Str) -> Bool {
+  @fleet.tree.parent(@selected) is some(parent)
+    and resolved(@fleet.value, parent, setting).is_locked
+}
+
+// Says that one command gave what's selected this entry, or none, and changed nothing else.
+spec fn is_entry_step(before: App, after: App, setting: Str, entry: Entry?) -> Bool {
+  is_one_step(before, after)
+    and is_edit_of(before.fleet.value, after.fleet.value, before.selected, setting)
+    and after.fleet.entry(before.selected, setting) == entry
+}
+
 // Returns why the selected group or computer can't have its own say about the setting, if it can't.
 pub fn App.lock_refusal(self, setting: Str) -> Text? {
+  claim (result is not none) == @is_below_lock(setting)
+
   above = @fleet.inherited(@selected, setting)
   if not above.is_locked { return none }
   holder = above.source else panic("a lock has a source")
@@ -206,6 +247,12 @@ pub fn App.lock_refusal(self, setting: Str) -> Text? {
 }
 
 fn App.put(edit self, setting: Str, entry: Entry) {
+  claim if (old self).is_below_lock(setting) {
+    is_unchanged(old self, self)
+  } else {
+    is_entry_step(old self, self, setting, entry)
+  }
+
   if @lock_refusal(setting) is some(reason) { return @refuse(reason) }
   var fleet = copy @fleet.value
   fleet.put(@selected, setting, entry)
@@ -215,17 +262,41 @@ fn App.put(edit self, setting: Str, entry: Entry) {
 
 // A lock that's held here stays on.
 pub fn App.set_value(edit self, setting: Str, value: Text?) {
+  claim if (old self).is_below_lock(setting) {
+    is_unchanged(old self, self)
+  } else {
+    is_entry_step(old self, self, setting, Entry {
+      value,
+      is_locked: locks(old @fleet.value, old @selected, setting),
+    })
+  }
+
   @put(setting, Entry { value, is_locked: @fleet.entry(@selected, setting)?.is_locked else false })
 }
 
 // A value that was inherited becomes the group's own as it's locked.
 pub fn App.toggle_lock(edit self, setting: Str) {
+  claim if (old self).is_below_lock(setting) or (old @fleet).tree.is_computer(old @selected) {
+    is_unchanged(old self, self)
+  } else {
+    is_entry_step(old self, self, setting, Entry {
+      value: resolved(old @fleet.value, old @selected, setting).value,
+      is_locked: not locks(old @fleet.value, old @selected, setting),
+    })
+  }
+
   if @fleet.tree.is_computer(@selected) { return @refuse("Only a group can lock a setting.") }
   found = @fleet.effective(@selected, setting)
   @put(setting, Entry { value: found.value, is_locked: not found.is_locked })
 }
 
 pub fn App.inherit(edit self, setting: Str) {
+  claim if (old @fleet).entry(old @selected, setting) is none {
+    is_unchanged(old self, self)
+  } else {
+    is_entry_step(old self, self, setting, none)
+  }
+
   if @fleet.entry(@selected, setting) is none {
     return @refuse("{@selected_name()} has no value of its own for {setting}.")
   }

@@ -1,4 +1,6 @@
 // The settings on a tree, and how they're inherited.
+part proofs/fleet
+
 import ./tree { Id, Kind, Problem, Tree, is_added, is_moved, is_removed, is_renamed, root }
 
 // What one group or computer says about a setting. A value of none means "not set", and overrides
@@ -77,19 +79,32 @@ pub spec fn same_entries_except(a: Fleet, b: Fleet, id: Id, setting: Str) -> Boo
   }
 }
 
+// Says that nothing differs but the entry for `setting` at `id`.
+pub spec fn is_edit_of(before: Fleet, after: Fleet, id: Id, setting: Str) -> Bool {
+  identical(after.tree, before.tree) and same_entries_except(after, before, id, setting)
+}
+
 pub fn Fleet.put(edit self, id: Id, setting: Str, take entry: Entry) {
   require @tree.has(id) and not (entry.is_locked and @tree.is_computer(id))
   claim @entry(id, setting) == old entry
-  claim same_entries_except(self, old self, id, setting) and identical(@tree, old @tree)
+  claim is_edit_of(old self, self, id, setting)
 
   @entries.get_or_insert(id, Map()).set(setting, entry)
 }
 
 pub fn Fleet.clear(edit self, id: Id, setting: Str) {
   claim @entry(id, setting) is none
-  claim same_entries_except(self, old self, id, setting) and identical(@tree, old @tree)
+  claim is_edit_of(old self, self, id, setting)
 
   if edit @entries.get(id) is some(own) { own.swap_remove(setting) }
+}
+
+pub spec fn same_values(before: Fleet, after: Fleet) -> Bool {
+  every id: Id, setting: Text {
+    if before.tree.has(id) {
+      resolved(after, id, setting).value == resolved(before, id, setting).value
+    }
+  }
 }
 
 pub fn Fleet.add(edit self, parent: Id, name: Str, kind: Kind) -> Id {

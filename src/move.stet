@@ -2,7 +2,7 @@
 // a new fleet, which can be previewed before it takes the old one's place.
 part proofs/move
 
-import ./fleet { Entry, Fleet, resolved, same_entries_except }
+import ./fleet { Entry, Fleet, resolved, same_entries_except, same_values }
 import ./tree { Id, Problem, is_moved }
 
 // The branch keeps its own entries, and inherits everything else from `destination`.
@@ -62,14 +62,6 @@ pub fn keeping(fleet: Fleet, top: Id, destination: Id) -> Outcome {
   }
 
   :kept(moved)
-}
-
-pub spec fn same_values(before: Fleet, after: Fleet) -> Bool {
-  every id: Id, setting: Text {
-    if before.tree.has(id) {
-      resolved(after, id, setting).value == resolved(before, id, setting).value
-    }
-  }
 }
 
 spec fn is_clear(fleet: Fleet, top: Id, destination: Id, setting: Str) -> Bool {
