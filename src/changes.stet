@@ -6,6 +6,21 @@ import ./tree { Id }
 pub data ValueChange { id: Id, setting: Text, before: Effective, after: Effective }
 pub data EntryChange { id: Id, setting: Text, before: Entry?, after: Entry? }
 
+// Says that the list has every value that differs, and no others.
+pub spec fn lists_values(changes: [ValueChange], before: Fleet, after: Fleet) -> Bool {
+  (every change in changes { is_real(change, before, after) }) and every id: Id, setting: Text {
+    if after.tree.has(id) { is_accounted_for(changes, before, after, id, setting) }
+  }
+}
+
+// Says that the list has every entry that differs, and no others.
+pub spec fn lists_entries(changes: [EntryChange], before: Fleet, after: Fleet) -> Bool {
+  (every change in changes { is_real_entry(change, before, after) })
+    and every id: Id, setting: Text {
+      if after.tree.has(id) { is_entry_accounted_for(changes, before, after, id, setting) }
+    }
+}
+
 pub spec fn is_real(change: ValueChange, before: Fleet, after: Fleet) -> Bool {
   change.before == resolved(before, change.id, change.setting)
     and change.after == resolved(after, change.id, change.setting)
@@ -24,9 +39,30 @@ pub spec fn is_accounted_for(
     or any change in changes { change.id == id and change.setting == setting }
 }
 
+pub spec fn is_real_entry(change: EntryChange, before: Fleet, after: Fleet) -> Bool {
+  change.before == before.entry(change.id, change.setting)
+    and change.after == after.entry(change.id, change.setting)
+    and change.before != change.after
+}
+
+pub spec fn is_entry_accounted_for(
+  changes: [EntryChange],
+  before: Fleet,
+  after: Fleet,
+  id: Id,
+  setting: Str,
+) -> Bool {
+  before.entry(id, setting) == after.entry(id, setting)
+    or any change in changes { change.id == id and change.setting == setting }
+}
+
 fn settings_in_either(before: Fleet, after: Fleet) -> List<Text> {
   claim every id: Id, setting: Text {
     result.has(setting) or resolved(before, id, setting) == resolved(after, id, setting)
+  }
+
+  claim every id: Id, setting: Text {
+    result.has(setting) or before.entry(id, setting) == after.entry(id, setting)
   }
 
   Set.of(before.settings() + after.settings()).keys().sorted()
@@ -34,10 +70,7 @@ fn settings_in_either(before: Fleet, after: Fleet) -> List<Text> {
 
 // Returns each effective value that differs, on groups as well as computers, in reading order.
 pub fn value_changes(before: Fleet, after: Fleet) -> List<ValueChange> {
-  claim every change in result { is_real(change, before, after) }
-  claim every id: Id, setting: Text {
-    if after.tree.has(id) { is_accounted_for(result, before, after, id, setting) }
-  }
+  claim lists_values(result, before, after)
 
   settings = settings_in_either(before, after)
   ids = after.tree.outline()
@@ -74,19 +107,38 @@ fn value_changes_at(before: Fleet, after: Fleet, id: Id, settings: [Text]) -> Li
 
 // Returns each entry that was added, replaced or removed, in reading order.
 pub fn entry_changes(before: Fleet, after: Fleet) -> List<EntryChange> {
-  settings = settings_in_either(before, after)
-  var changes = List<EntryChange>()
-  for id in after.tree.outline() {
-    for setting in settings {
-      change = EntryChange {
-        id,
-        setting,
-        before: before.entry(id, setting),
-        after: after.entry(id, setting),
-      }
+  claim lists_entries(result, before, after)
 
-      if change.before != change.after { changes.push(change) }
+  settings = settings_in_either(before, after)
+  ids = after.tree.outline()
+  var changes = List<EntryChange>()
+  for at, id in ids {
+    invariant every done in ids[..at] {
+      every setting in settings {
+        is_entry_accounted_for(changes, before, after, done, setting)
+      }
     }
+
+    changes.append(entry_changes_at(before, after, id, settings))
+  }
+
+  changes
+}
+
+fn entry_changes_at(before: Fleet, after: Fleet, id: Id, settings: [Text]) -> List<EntryChange> {
+  claim every change in result { is_real_entry(change, before, after) }
+  claim every setting in settings { is_entry_accounted_for(result, before, after, id, setting) }
+
+  var changes = List<EntryChange>()
+  for setting in settings {
+    change = EntryChange {
+      id,
+      setting,
+      before: before.entry(id, setting),
+      after: after.entry(id, setting),
+    }
+
+    if change.before != change.after { changes.push(change) }
   }
 
   changes

@@ -1,4 +1,4 @@
-import ./helpers { fleet_of, id_of }
+import ./helpers { Setting, Sprout, fleet_of, grow, id_of, model_value }
 import ./move
 import ./tree { root }
 
@@ -20,4 +20,17 @@ test "entries that are removed, locked or added are listed" {
       EntryChange { id: root, setting: "proxy", before: plain, after: locked },
       EntryChange { id: root, setting: "vpn", before: none, after: plain },
     ]
+}
+
+// The dialogs count the rows, so it matters that none is repeated.
+test "each difference is listed once, in reading order" (pairs: List<(Sprout, Sprout)>) {
+  before = grow(pairs.map(((shape, _)) => shape))
+  after = grow(pairs.map(((shape, other)) => Sprout { ..shape, entries: other.entries }))
+  places =
+    before.tree.outline().flat_map(id => Setting.all.map(setting => (id, Text(setting.name))))
+  expect value_changes(before, after).map(change => (change.id, change.setting)) == places.filter(
+    ((id, setting)) => model_value(before, id, setting) != model_value(after, id, setting)
+  )
+  expect entry_changes(before, after).map(change => (change.id, change.setting))
+    == places.filter(((id, setting)) => before.entry(id, setting) != after.entry(id, setting))
 }
