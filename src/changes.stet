@@ -6,6 +6,35 @@ import ./tree { Id }
 pub data ValueChange { id: Id, setting: Text, before: Effective, after: Effective }
 pub data EntryChange { id: Id, setting: Text, before: Entry?, after: Entry? }
 
+// A preview holds its rows together with the two fleets that they were taken from.
+pub type ValuePreview {
+  pub readonly before: Frozen<Fleet>,
+  pub readonly after: Frozen<Fleet>,
+  pub readonly rows: List<ValueChange>,
+}
+  claim lists_values(@rows, @before.value, @after.value)
+
+pub type EntryPreview {
+  pub readonly before: Frozen<Fleet>,
+  pub readonly after: Frozen<Fleet>,
+  pub readonly rows: List<EntryChange>,
+}
+  claim lists_entries(@rows, @before.value, @after.value)
+
+pub fn ValuePreview.new(before: Frozen<Fleet>, take after: Fleet) -> ValuePreview {
+  claim identical(result.before, before) and identical(result.after.value, old after)
+
+  rows = value_changes(before.value, after)
+  ValuePreview { before, after: Frozen.of(after), rows }
+}
+
+pub fn EntryPreview.new(before: Frozen<Fleet>, take after: Fleet) -> EntryPreview {
+  claim identical(result.before, before) and identical(result.after.value, old after)
+
+  rows = entry_changes(before.value, after)
+  EntryPreview { before, after: Frozen.of(after), rows }
+}
+
 // Says that the list has every value that differs, and no others.
 pub spec fn lists_values(changes: [ValueChange], before: Fleet, after: Fleet) -> Bool {
   (every change in changes { is_real(change, before, after) }) and every id: Id, setting: Text {
@@ -69,7 +98,7 @@ fn settings_in_either(before: Fleet, after: Fleet) -> List<Text> {
 }
 
 // Returns each effective value that differs, on groups as well as computers, in reading order.
-pub fn value_changes(before: Fleet, after: Fleet) -> List<ValueChange> {
+fn value_changes(before: Fleet, after: Fleet) -> List<ValueChange> {
   claim lists_values(result, before, after)
 
   settings = settings_in_either(before, after)
@@ -106,7 +135,7 @@ fn value_changes_at(before: Fleet, after: Fleet, id: Id, settings: [Text]) -> Li
 }
 
 // Returns each entry that was added, replaced or removed, in reading order.
-pub fn entry_changes(before: Fleet, after: Fleet) -> List<EntryChange> {
+fn entry_changes(before: Fleet, after: Fleet) -> List<EntryChange> {
   claim lists_entries(result, before, after)
 
   settings = settings_in_either(before, after)

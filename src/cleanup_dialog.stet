@@ -1,37 +1,60 @@
 // The preview of a cleanup.
 import extra/term_ui as ui
-import ./app { App }
-import ./changes { EntryChange, entry_changes }
-import ./cleanup
+import ./app { App, is_one_step, is_unchanged }
+import ./changes { EntryPreview }
+import ./cleanup { is_equivalent }
 import ./fleet { Fleet }
 import ./previews
 
-pub type CleanupDialog {
-  cleaned: Frozen<Fleet>,
-  changes: Frozen<List<EntryChange>>,
-  effect: Text,
-  row: Size = 0,
+pub type CleanupDialog { preview: Frozen<EntryPreview>, effect: Text, row: Size = 0 }
+  claim is_equivalent(@preview.before.value, @preview.after.value)
+
+// Says that the preview starts from this fleet.
+pub spec fn CleanupDialog.is_for(self, fleet: Frozen<Fleet>) -> Bool {
+  identical(@preview.before, fleet)
 }
 
 // Returns none if there's nothing to clean up.
-pub fn CleanupDialog.open(fleet: Fleet) -> CleanupDialog? {
-  cleaned = cleanup.cleaned(fleet)
-  changes = entry_changes(fleet, cleaned)
-  if changes.is_empty() { return none }
+pub fn CleanupDialog.open(fleet: Frozen<Fleet>) -> CleanupDialog? {
+  claim if result is some(dialog) { dialog.is_for(fleet) }
 
-  effect = "from {fleet.entry_count().with_noun("stored value", "stored values")} to {cleaned.entry_count().with_commas()}"
-  CleanupDialog { cleaned: Frozen.of(cleaned), changes: Frozen.of(changes), effect }
+  preview = EntryPreview.new(fleet, cleanup.cleaned(fleet.value))
+  if preview.rows.is_empty() { return none }
+
+  effect = "from {fleet.entry_count().with_noun("stored value", "stored values")} to {preview.after.entry_count().with_commas()}"
+  CleanupDialog { preview: Frozen.of(preview), effect }
 }
 
 // Returns true when it's time to close.
 pub fn CleanupDialog.show(edit self, edit app: App) -> Bool {
+  proved require @is_for(app.fleet)
+  claim result or @is_for(app.fleet)
+
+  // Only y changes anything, and it applies the fleet whose rows were just drawn.
+  claim before App.commit(_, _, _, _) { ui.is_pressed(key: :char('y')) returned true }
+  claim before App.commit(current, applied, _, _) {
+    last previews.entry_table(shown, _) returned _
+      and identical(shown.before, current.fleet)
+      and identical(shown.after, applied)
+  }
+
+  claim after ui.is_pressed(key, _, _) returned true { key != :char('y') or App.commit called }
+  claim if App.commit called {
+    result and is_one_step(old app, app)
+  } else {
+    is_unchanged(old app, app)
+  }
+
+  // No key changes a computer's values.
+  claim is_equivalent(old app.fleet.value, app.fleet.value)
+
   var is_done = false
   ui.dialog("cleanup", "Clean up", width: :fill, height: :fill, () => {
     ui.text("This goes {@effect}. No computer's settings change.")
     ui.separator()
-    @row = previews.entry_table(@cleaned.value, @changes.value, @row)
+    @row = previews.entry_table(@preview.value, @row)
     if ui.is_pressed(:char('y'), help: "clean up") {
-      app.commit(@cleaned, app.selected, "Cleaned up {@effect}")
+      app.commit(@preview.after, app.selected, "Cleaned up {@effect}")
       is_done = true
     }
 

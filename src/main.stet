@@ -7,9 +7,10 @@ import screen_io { ScreenIo }
 import system
 import terminal
 import extra/term_ui as ui
-import ./app { App }
+import ./app { App, Notice }
 import ./document
 import ./export
+import ./fleet { Fleet }
 import ./storage { DataFile }
 import ./view
 
@@ -57,23 +58,26 @@ fn autosave(edit state: State, path: Path) {
 fn write_export(edit state: State, options: Options) {
   // A new tree is saved first, since only files that exist can be compared.
   state.save_or_warn(options.file.path())
-  edit app = state.screen.app
-  if app.fleet.tree.nodes.all((_, node) => node.kind is :group) {
-    return app.refuse("There are no computers to export.")
+  state.screen.notify(export_fleet(state.screen.app.fleet.value, options))
+}
+
+fn export_fleet(fleet: Fleet, options: Options) -> Notice {
+  if fleet.tree.nodes.all((_, node) => node.kind is :group) {
+    return :refused("There are no computers to export.")
   }
 
   path: Path = options.export_to?.path() else "effective-settings.csv"
   {
     if io.is_same_file(path, options.file.path()) {
-      return app.refuse("Not exported: that would overwrite the tree.")
+      return :refused("Not exported: that would overwrite the tree.")
     }
 
-    io.save(path, export.to_csv(app.fleet.value))
+    io.save(path, export.to_csv(fleet))
   } catch e {
-    return app.refuse("Not exported: {e}")
+    return :refused("Not exported: {e}")
   }
 
-  app.notice = :done("Exported every computer's settings to {path.display()}.")
+  :done("Exported every computer's settings to {path.display()}.")
 }
 
 // Takes over the terminal, runs the view until it ends, and then puts the terminal back.

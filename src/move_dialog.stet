@@ -1,24 +1,28 @@
 // Choosing where a branch goes, and previewing both ways to move it there.
 import extra/term_ui as ui
 import extra/tui { Style }
-import ./app { App }
-import ./changes { EntryChange, ValueChange, entry_changes, value_changes }
-import ./fleet { Fleet }
-import ./move { Conflict }
+import ./app { App, is_one_step, is_unchanged }
+import ./changes { EntryPreview, ValuePreview }
+import ./fleet { Fleet, same_values }
+import ./move { Conflict, prevents }
 import ./picker { Picker }
 import ./previews
-import ./tree { Id }
+import ./tree { Id, is_moved }
 import ./wording { headcount, value_text }
 
-type Keeping = kept(fleet: Frozen<Fleet>, overrides: List<EntryChange>) | refused(List<Conflict>)
+type Keeping = kept(EntryPreview) | refused(List<Conflict>)
 
-type Plan {
-  destination: Id,
-  adopted: Frozen<Fleet>,
-  changes: List<ValueChange>,
-  effect: Text,
-  keeping: Keeping,
-}
+type Plan { top: Id, destination: Id, adopting: ValuePreview, effect: Text, keeping: Keeping }
+  claim is_moved(@adopting.before.tree, @adopting.after.tree, @top, @destination)
+  claim identical(@adopting.after.entries, @adopting.before.entries)
+  claim match @keeping {
+    :kept(preview) => identical(preview.before, @adopting.before)
+      and is_moved(preview.before.tree, preview.after.tree, @top, @destination)
+      and same_values(preview.before.value, preview.after.value)
+    :refused(conflicts) => not conflicts.is_empty() and every conflict in conflicts {
+      prevents(@adopting.before.value, @top, @destination, conflict)
+    }
+  }
 
 pub type MoveDialog {
   picker: Picker,
@@ -27,8 +31,15 @@ pub type MoveDialog {
   row: Size = 0,
 }
 
+// Says that any preview starts from this fleet.
+pub spec fn MoveDialog.is_for(self, fleet: Frozen<Fleet>) -> Bool {
+  if @plan is some(plan) { identical(plan.adopting.before, fleet) } else { true }
+}
+
 // Returns none if the selected branch has nowhere to go.
 pub fn MoveDialog.open(app: App) -> MoveDialog? {
+  claim if result is some(dialog) { dialog.is_for(app.fleet) }
+
   tree = app.fleet.tree
   groups = tree.outline().filter(id => {
     not (tree.is_computer(id)
@@ -39,9 +50,15 @@ pub fn MoveDialog.open(app: App) -> MoveDialog? {
   if groups.is_empty() { none } else { MoveDialog { picker: Picker.new(tree, groups) } }
 }
 
-fn Plan.new(fleet: Fleet, top: Id, destination: Id) -> Plan {
-  adopted = move.adopting(fleet, top, destination)
-  changes = value_changes(fleet, adopted)
+fn Plan.new(fleet: Frozen<Fleet>, top: Id, destination: Id) -> Plan {
+  claim if succeeds {
+    identical(result.adopting.before, fleet)
+      and result.top == top
+      and result.destination == destination
+  }
+
+  adopting = ValuePreview.new(fleet, move.adopting(fleet.value, top, destination))
+  changes = adopting.rows
   affected = headcount(fleet.tree, Set.of(changes.map(change => change.id)).keys())
   effect = if changes.is_empty() {
     "No value changes."
@@ -49,21 +66,26 @@ fn Plan.new(fleet: Fleet, top: Id, destination: Id) -> Plan {
     "{changes.size.with_noun("value changes", "values change")}, on {affected}."
   }
 
-  keeping: Keeping = match move.keeping(fleet, top, destination) {
-    :kept(moved) => :kept(Frozen.of(moved), entry_changes(fleet, moved))
+  keeping: Keeping = match move.keeping(fleet.value, top, destination) {
+    :kept(moved) => :kept(EntryPreview.new(fleet, moved))
     :refused(conflicts) => :refused(conflicts)
   }
 
-  Plan { destination, adopted: Frozen.of(adopted), changes, effect, keeping }
+  Plan { top, destination, adopting, effect, keeping }
 }
 
 // Returns true when it's time to close.
 pub fn MoveDialog.show(edit self, edit app: App) -> Bool {
+  proved require @is_for(app.fleet)
+  claim result or (is_unchanged(old app, app) and @is_for(app.fleet))
+  claim if old @plan is none { is_unchanged(old app, app) }
+  claim is_unchanged(old app, app) or ui.is_pressed(key: :char('y')) returned true
+
   if copy @plan is some(plan) { return @show_plan(edit app, plan.value) }
 
   answer = @picker.show("Move {app.selected_name()} into which group?")
   if answer is :picked(destination) {
-    plan = Plan.new(app.fleet.value, app.selected, destination) catch problem {
+    plan = Plan.new(app.fleet, app.selected, destination) catch problem {
       @picker.problem = problem.message
       return false
     }
@@ -77,29 +99,59 @@ pub fn MoveDialog.show(edit self, edit app: App) -> Bool {
 }
 
 fn MoveDialog.show_plan(edit self, edit app: App, plan: Plan) -> Bool {
+  proved require identical(plan.adopting.before, app.fleet)
+  claim @plan is none or identical(@plan, old @plan)
+
+  // Only y changes anything, and it applies the fleet whose rows were just drawn.
+  claim result == (ui.is_pressed(key: :char('y')) returned true)
+  claim before App.commit(current, applied, _, _) {
+    if old @keeps_behavior {
+      last previews.entry_table(shown, _) returned _
+        and identical(shown.before, current.fleet)
+        and identical(shown.after, applied)
+    } else {
+      last previews.value_table(shown, _) returned _
+        and identical(shown.before, current.fleet)
+        and identical(shown.after, applied)
+    }
+  }
+
+  claim if result {
+    is_one_step(old app, app)
+      and is_moved(old app.fleet.tree, app.fleet.tree, plan.top, plan.destination)
+  } else {
+    is_unchanged(old app, app)
+  }
+
+  // Once keeping is chosen, no key changes a value. If a lock has refused it, y does nothing.
+  claim if old @keeps_behavior { same_values(old app.fleet.value, app.fleet.value) }
+  claim if old @keeps_behavior and plan.keeping is :refused(_) { is_unchanged(old app, app) }
+
   var is_done = false
-  title = "Move {app.selected_name()} into {app.fleet.tree.path(plan.destination)}"
+  name = plan.adopting.before.tree.name(plan.top)
+  title = "Move {name} into {app.fleet.tree.path(plan.destination)}"
   ui.dialog("move", title, width: :fill, height: :fill, () => {
     choice_line("a  Adopt the new surroundings", plan.effect, not @keeps_behavior)
     choice_line("k  Keep the current behavior", plan.keeping.effect(), @keeps_behavior)
     ui.separator()
-    @row = if not @keeps_behavior {
-      previews.value_table(app.fleet.value, plan.adopted.value, plan.changes, @row)
+    shows_keeping = @keeps_behavior
+    @row = if not shows_keeping {
+      previews.value_table(plan.adopting, @row)
     } else {
       match plan.keeping {
-        :kept(moved, overrides) => previews.entry_table(moved.value, overrides, @row)
+        :kept(overrides) => previews.entry_table(overrides, @row)
         :refused(conflicts) => conflict_list(app.fleet.value, conflicts, @row)
       }
     }
 
     if ui.is_pressed(:char('a'), help: "adopt") { (@keeps_behavior, @row) = (false, 0) }
     if ui.is_pressed(:char('k'), help: "keep") { (@keeps_behavior, @row) = (true, 0) }
-    if plan.outcome(@keeps_behavior) is some(moved) and ui.is_pressed(:char('y'), help: "move") {
-      manner = if @keeps_behavior { "keeping its behavior" } else { "adopting its surroundings" }
+    if plan.outcome(shows_keeping) is some(moved) and ui.is_pressed(:char('y'), help: "move") {
+      manner = if shows_keeping { "keeping its behavior" } else { "adopting its surroundings" }
       app.commit(
         moved,
-        app.selected,
-        "Moved {app.selected_name()} into {app.fleet.tree.name(plan.destination)}, {manner}",
+        plan.top,
+        "Moved {name} into {app.fleet.tree.name(plan.destination)}, {manner}",
       )
       is_done = true
     }
@@ -113,14 +165,14 @@ fn MoveDialog.show_plan(edit self, edit app: App, plan: Plan) -> Bool {
 
 // Returns the fleet after the move, or none if it's refused.
 fn Plan.outcome(self, keeps_behavior: Bool) -> Frozen<Fleet>? {
-  if not keeps_behavior { return @adopted }
-  if @keeping is :kept(moved, _) { moved } else { none }
+  if not keeps_behavior { return @adopting.after }
+  if @keeping is :kept(preview) { preview.after } else { none }
 }
 
 fn Keeping.effect(self) -> Text {
   match self {
-    :kept(_, overrides) =>
-      "Takes {overrides.size.with_noun("override", "overrides")}. No value changes."
+    :kept(overrides) =>
+      "Takes {overrides.rows.size.with_noun("override", "overrides")}. No value changes."
     :refused(conflicts) => "Refused, because of {conflicts.size.with_noun("lock", "locks")}."
   }
 }

@@ -2,8 +2,8 @@
 // out below.
 import extra/term_ui as ui
 import extra/tui { Style }
-import ./changes { EntryChange, ValueChange }
-import ./fleet { Entry, Fleet }
+import ./changes { EntryPreview, ValuePreview }
+import ./fleet { Entry }
 import ./wording { entry_text, sourced_text, value_text }
 
 const columns = [
@@ -19,7 +19,10 @@ pub fn details(text: Str) {
 }
 
 // Returns the selected row.
-pub fn value_table(before: Fleet, after: Fleet, changes: [ValueChange], selected: Size) -> Size {
+pub fn value_table(preview: ValuePreview, selected: Size) -> Size {
+  before = preview.before.value
+  after = preview.after.value
+  changes = preview.rows
   row = ui.table_list(
     "values",
     columns,
@@ -55,7 +58,9 @@ fn own_text(entry: Entry?) -> Text {
 }
 
 // Returns the selected row.
-pub fn entry_table(after: Fleet, changes: [EntryChange], selected: Size) -> Size {
+pub fn entry_table(preview: EntryPreview, selected: Size) -> Size {
+  after = preview.after.value
+  changes = preview.rows
   row = ui.table_list(
     "entries",
     columns,

@@ -1,8 +1,9 @@
 // What the screen shows, and what each key does.
 import extra/term_ui as ui
 import extra/tui { Style }
-import ./app { App }
+import ./app { App, Notice, is_unchanged }
 import ./cleanup_dialog { CleanupDialog }
+import ./fleet { Fleet }
 import ./forms { NameForm, SettingForm }
 import ./move_dialog { MoveDialog }
 import ./picker { Picker }
@@ -18,9 +19,21 @@ type Dialog =
   | move(MoveDialog)
   | cleanup(CleanupDialog)
 
-pub type Screen { pub app: App, dialog: Dialog? = none }
+pub type Screen { pub readonly app: App, dialog: Dialog? = none }
+  // A preview is never out of date.
+  claim is_current(@dialog, @app.fleet)
+
+spec fn is_current(dialog: Dialog?, fleet: Frozen<Fleet>) -> Bool {
+  match dialog {
+    some(:move(move)) => move.is_for(fleet)
+    some(:cleanup(cleanup)) => cleanup.is_for(fleet)
+    else => true
+  }
+}
 
 pub fn Screen.new(take app: App) -> Screen { Screen { app } }
+
+pub fn Screen.notify(edit self, take notice: Notice) { @app.notice = notice }
 
 const setting_columns = [
   ui.TableColumn { title: "Setting" },
@@ -30,36 +43,25 @@ const setting_columns = [
 
 // This runs again after every key, so it changes the state only inside a handler.
 pub fn show(edit screen: Screen) {
+  // While a move or a cleanup is open, nothing changes until it's accepted.
+  claim if old screen.dialog is some(:move(_) | :cleanup(_)) {
+    is_unchanged(old screen.app, screen.app) or ui.is_pressed(key: :char('y')) returned true
+  }
+
   // A notice lasts until the next key.
   ui.intercept_keys(_ => {
     screen.app.notice = none
     false
   })
 
+  // A dialog takes all the keys anyway, but the claims can't rely on that. So each command also
+  // tests that none is open.
   ui.row(() => {
     tree_panel(edit screen.app, edit screen.dialog)
     settings_panel(edit screen.app, edit screen.dialog)
   })
 
-  if ui.is_pressed(:char('s'), help: "set") { screen.dialog = :setting(SettingForm {}) }
-  if ui.is_pressed(:char('c'), help: "clean up") {
-    if CleanupDialog.open(screen.app.fleet.value) is some(cleanup) {
-      screen.dialog = :cleanup(cleanup)
-    } else {
-      screen.app.notice = :done(
-        "Nothing to clean up. A repeated value stays put while a neighbor inherits that setting."
-      )
-    }
-  }
-
-  if ui.is_pressed(:char('/'), help: "find") {
-    tree = screen.app.fleet.tree
-    screen.dialog = :find(Picker.new(tree, tree.outline()))
-  }
-
-  if ui.is_pressed(:char('u'), help: "undo") { screen.app.undo() }
-  if ui.is_pressed(:char('U'), help: "redo") { screen.app.redo() }
-  if ui.is_pressed(:char('q'), help: "quit") { ui.quit() }
+  if screen.dialog is none { command_keys(edit screen) }
   status_line(screen.app)
   ui.key_help()
   if edit screen.dialog is some(dialog) and show_dialog(edit screen.app, edit dialog) {
@@ -67,8 +69,39 @@ pub fn show(edit screen: Screen) {
   }
 }
 
+fn command_keys(edit screen: Screen) {
+  proved require screen.dialog is none
+
+  if ui.is_pressed(:char('s'), help: "set") {
+    screen.dialog = :setting(SettingForm {})
+  } else if ui.is_pressed(:char('c'), help: "clean up") {
+    if CleanupDialog.open(screen.app.fleet) is some(cleanup) {
+      screen.dialog = :cleanup(cleanup)
+    } else {
+      screen.app.notice = :done(
+        "Nothing to clean up. A repeated value stays put while a neighbor inherits that setting."
+      )
+    }
+  } else if ui.is_pressed(:char('/'), help: "find") {
+    tree = screen.app.fleet.tree
+    screen.dialog = :find(Picker.new(tree, tree.outline()))
+  } else if ui.is_pressed(:char('u'), help: "undo") {
+    screen.app.undo()
+  } else if ui.is_pressed(:char('U'), help: "redo") {
+    screen.app.redo()
+  } else if ui.is_pressed(:char('q'), help: "quit") {
+    ui.quit()
+  }
+}
+
 // Returns true when it's time to close the dialog.
 fn show_dialog(edit app: App, edit dialog: Dialog) -> Bool {
+  proved require is_current(dialog, app.fleet)
+  claim result or is_current(dialog, app.fleet)
+  claim if old dialog is :move(_) | :cleanup(_) {
+    is_unchanged(old app, app) or ui.is_pressed(key: :char('y')) returned true
+  }
+
   match edit dialog {
     :name(form) => forms.name_dialog(edit app, edit form)
     :setting(form) => forms.setting_dialog(edit app, edit form)
@@ -96,36 +129,47 @@ fn status_line(app: App) {
 }
 
 fn tree_panel(edit app: App, edit dialog: Dialog?) {
+  claim is_unchanged(old app, app)
+  claim if old dialog is none {
+    is_current(dialog, app.fleet)
+  } else {
+    identical(dialog, old dialog)
+  }
+
   ui.panel("Groups and computers", width: :percent(35), () => {
     row = ui.list("tree", app.rows.size, app.selected_row(), at => tree_row(app, app.rows[at]))
     app.select_row(row)
     if ui.is_pressed(:left) { app.fold() }
     if ui.is_pressed(:right) { app.unfold() }
     if ui.is_pressed(:tab, help: "settings") { ui.focus("settings") }
-    if ui.is_pressed(:char('m'), help: "move") {
-      if MoveDialog.open(app) is some(move) {
-        dialog = :move(move)
-      } else {
-        app.refuse("There's no other group that {app.selected_name()} could move into.")
-      }
-    }
-
-    if ui.is_pressed(:char('a'), help: "add computer") {
-      dialog = :name(NameForm { purpose: :add(:computer) })
-    }
-
-    if ui.is_pressed(:char('g'), help: "add group") {
-      dialog = :name(NameForm { purpose: :add(:group) })
-    }
-
-    if ui.is_pressed(:char('r'), help: "rename") {
-      dialog = :name(NameForm { purpose: :rename, name: app.selected_name() })
-    }
-
-    if ui.is_pressed(:char('d'), help: "delete") {
-      if app.selected == root { app.refuse(Problem.is_root.message) } else { dialog = :removal }
-    }
+    if dialog is none { tree_keys(edit app, edit dialog) }
   })
+}
+
+fn tree_keys(edit app: App, edit dialog: Dialog?) {
+  if ui.is_pressed(:char('m'), help: "move") {
+    if MoveDialog.open(app) is some(move) {
+      dialog = :move(move)
+    } else {
+      app.refuse("There's no other group that {app.selected_name()} could move into.")
+    }
+  }
+
+  if ui.is_pressed(:char('a'), help: "add computer") {
+    dialog = :name(NameForm { purpose: :add(:computer) })
+  }
+
+  if ui.is_pressed(:char('g'), help: "add group") {
+    dialog = :name(NameForm { purpose: :add(:group) })
+  }
+
+  if ui.is_pressed(:char('r'), help: "rename") {
+    dialog = :name(NameForm { purpose: :rename, name: app.selected_name() })
+  }
+
+  if ui.is_pressed(:char('d'), help: "delete") {
+    if app.selected == root { app.refuse(Problem.is_root.message) } else { dialog = :removal }
+  }
 }
 
 // A row ends in the number of settings that its group or computer has a value of its own for.
@@ -147,6 +191,8 @@ fn tree_row(app: App, id: Id) {
 }
 
 fn settings_panel(edit app: App, edit dialog: Dialog?) {
+  claim if old dialog is not none { is_unchanged(old app, app) and identical(dialog, old dialog) }
+
   ui.panel(app.fleet.tree.path(app.selected), width: :fill, padding: (1, 0), () => {
     app.setting_row = ui.table_list(
       "settings",
@@ -158,7 +204,7 @@ fn settings_panel(edit app: App, edit dialog: Dialog?) {
     if ui.is_pressed(:tab, help: "tree") { ui.focus("tree") }
     setting = app.selected_setting() else return
     previews.details(explanation(app.fleet.value, app.selected, setting))
-    setting_keys(edit app, edit dialog, setting)
+    if dialog is none { setting_keys(edit app, edit dialog, setting) }
   })
 }
 

@@ -194,3 +194,11 @@ test "whatever is pressed on any screen, the fleet reads back and can be undone"
   for _ in choices { screen.app.undo() }
   expect describe(screen.app.fleet.value) == office
 }
+
+test "no command gets past an open preview" {
+  lines: List<Text> = [".", "Lab", "Lab/pc-1 dns=a", "Lab/pc-2 dns=a", "Sales"]
+  preview = each("/Lab\rmSales\r", "/Lab\r\tc")
+  run = after_typing("sdns\rb\r{preview}uUlindsx\ty", lines)
+  expect run.fleet() == after_typing("sdns\rb\r{preview}y", lines).fleet()
+  expect run.app.revision == 2
+}
