@@ -1,5 +1,5 @@
 import ./fleet { Entry }
-import ./helpers { Setting, Sprout, fleet_of, grow, model_source, model_value }
+import ./helpers { Setting, Sprout, fleet_of, grow, model_path, model_source }
 import ./tree { root }
 
 test "each computer is listed, with its settings and their sources" {
@@ -21,19 +21,41 @@ test "a value can't break out of its cell, or run as a formula" {
   expect csv.rows(to_csv(fleet), ',')[1][2] == cell
 }
 
-test "the export agrees with the model" (sprouts: List<Sprout>, setting: Setting) {
-  fleet = grow(sprouts)
-  rows = csv.rows(to_csv(fleet), ',')
-  for id, node in fleet.tree.nodes {
-    own = rows.filter(row => row[0] == fleet.tree.path(id))
-    expect own.is_empty() == (node.kind is :group)
-    if node.kind is :group { continue }
+test "any name, setting and value can be read back from the export" (
+  name: Text,
+  setting: Text,
+  value: Text,
+) {
+  var fleet = fleet_of([])
+  computer = fleet.add(root, name, :computer) catch _ { fleet.add(root, "pc-1", :computer) }
+  fleet.put(computer, setting, Entry { value })
+  path = model_path(fleet, computer)
+  rows = csv.rows(to_csv(fleet), ',').map(row => row.map(cell => csv.unescape_formula(cell)))
+  expect rows[1..] == [[path, setting, value, "yes", path, "no"]]
+}
 
-    listed = own.filter(row => row[1] == setting.name).map(row => (row[2], row[4]))
-    if model_source(fleet, id, setting.name) is some(source) {
-      expect listed == [(model_value(fleet, id, setting.name) else "", fleet.tree.path(source))]
-    } else {
-      expect listed.is_empty()
-    }
+fn model_rows(fleet: Fleet, computer: Id) -> List<List<Text>> {
+  path = model_path(fleet, computer)
+  var rows = List<List<Text>>()
+  for setting in Setting.all {
+    source = model_source(fleet, computer, setting.name) else continue
+    entry = fleet.entries[source][setting.name]
+    rows.push([
+      path,
+      setting.name,
+      entry.value else "",
+      if entry.value is none { "no" } else { "yes" },
+      model_path(fleet, source),
+      if entry.is_locked { "yes" } else { "no" },
+    ])
   }
+
+  if rows.is_empty() { rows.push([path, "", "", "", "", ""]) }
+  rows
+}
+
+test "the export agrees with the model, in every row and column" (sprouts: List<Sprout>) {
+  fleet = grow(sprouts)
+  computers = fleet.tree.outline().filter(id => fleet.tree.nodes[id].kind is :computer)
+  expect csv.rows(to_csv(fleet), ',')[1..] == computers.flat_map(id => model_rows(fleet, id))
 }

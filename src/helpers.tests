@@ -88,6 +88,10 @@ pub fn lineage(fleet: Fleet, id: Id) -> List<Id> {
   ids
 }
 
+pub fn model_path(fleet: Fleet, id: Id) -> Text {
+  lineage(fleet, id).reversed().map(above => fleet.tree.nodes[above].name).join("/")
+}
+
 // The spec's words: the nearest value above, unless a higher group has locked that setting. The
 // highest lock wins.
 pub fn model_source(fleet: Fleet, id: Id, setting: Str) -> Id? {

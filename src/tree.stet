@@ -1,4 +1,6 @@
 // The shape of the tree: which groups and computers there are, and which group each is in.
+part proofs/tree
+
 import unicode
 
 // An id stays with its group or computer through moves and renames, and is never used again.
@@ -95,8 +97,21 @@ pub fn Tree.branch(self, top: Id) -> Set<Id> {
   Set.of(@nodes.keys().filter(id => @is_within(id, top)))
 }
 
+pub spec fn Tree.path_of(self, id: Id) -> [u8] {
+  decreases @depth(id)
+
+  node = @nodes.get(id) else return []
+  if node.parent is some(parent) {
+    @path_of(parent) + ['/'] + node.name.bytes
+  } else {
+    node.name.bytes
+  }
+}
+
 // Returns the names from the root down, as in "Acme/Sales/pc-01".
 pub fn Tree.path(self, id: Id) -> Text {
+  claim result.bytes == @path_of(id)
+
   node = @nodes[id]
   if node.parent is some(parent) { "{@path(parent)}/{node.name}" } else { node.name }
 }
