@@ -56,7 +56,7 @@ fn autosave(edit state: State, path: Path) {
 }
 
 fn write_export(edit state: State, options: Options) {
-  // A new tree is saved first, since only files that exist can be compared.
+  // A new tree is saved first, since a link to its file is only recognized once that exists.
   state.save_or_warn(options.file.path())
   state.screen.notify(export_fleet(state.screen.app.fleet.value, options))
 }
@@ -68,7 +68,8 @@ fn export_fleet(fleet: Fleet, options: Options) -> Notice {
 
   path: Path = options.export_to?.path() else "effective-settings.csv"
   {
-    if io.is_same_file(path, options.file.path()) {
+    // The second test compares the names, in case the tree's file is missing.
+    if io.is_same_file(path, options.file.path()) or io.is_within(path, options.file.path()) {
       return :refused("Not exported: that would overwrite the tree.")
     }
 

@@ -1,6 +1,7 @@
 // These tests run the real main on a fake terminal. Time is simulated, so waiting takes no time.
 import sockets { FakeSignals }
 import system { FakeDisk, FakeEnv, FakeLog, FakeStdin, FakeStdout }
+import tasks
 import unix { FakeTerminal }
 import ./helpers { describe }
 
@@ -76,4 +77,63 @@ test "the export never takes the tree's place" {
   Stdin.after(2s, "x")
   Stdin.after(3s, "q")
   expect main() == 0 and on_disk() == [".", "pc-1"] and Stdout.out.contains("Not exported")
+}
+
+// Runs main, and makes something happen to the machine after `delay`.
+fn main_with(delay: Duration, event: concurrent fn()) -> u8 {
+  tasks.all(
+    () => main(),
+    () => {
+      _ = tasks.sleep(delay)
+      event()
+    },
+  ).0
+}
+
+test "the export doesn't take the tree's place while that file is missing" {
+  run_as_written()
+  Env.arguments = ["office.json", "--export-to", "./office.json"]
+  Stdin.after(1s, "apc-1\r")
+  Stdin.after(3s, "x")
+  Stdin.after(4s, "q")
+  expect main_with(2s, () => { Fs.files.swap_remove("office.json") }) == 0
+  expect not Fs.files.has("office.json") and Stdout.out.contains("Not exported")
+}
+
+test "the last change is saved even if the terminal fails" {
+  run_as_written()
+  Stdin.after(1s, "apc-1\r")
+  Stdin.after(1020ms, "q")
+  exit_code = main_with(1010ms, () => {
+    if each(true, false) {
+      Terminal.set_input_mode.answer_next(:failed(:other))
+    } else {
+      Stdout.write_unbuffered.answer_next(:failed(:other))
+    }
+  })
+
+  expect exit_code == 0 and on_disk() == [".", "pc-1"]
+}
+
+test "a save that failed is retried, without another change" {
+  run_as_written()
+  Fs.free_bytes = 0
+  Stdin.after(1s, "apc-1\r")
+  Stdin.after(10s, "q")
+  exit_code = main_with(2s, () => {
+    expect Stdout.out.contains("Not saved")
+    Fs.free_bytes = 1 << 20
+    _ = tasks.sleep(5s)
+    expect on_disk() == [".", "pc-1"]
+  })
+
+  expect exit_code == 0
+}
+
+test "an export that can't be written says so" {
+  run_as_written()
+  Env.arguments = ["office.json", "--export-to", "missing/out.csv"]
+  Stdin.after(1s, "apc-1\rx")
+  Stdin.after(2s, "q")
+  expect main() == 0 and Stdout.out.contains("Not exported")
 }
