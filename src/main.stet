@@ -28,6 +28,9 @@ const time_to_stop = 5s
 const save_delay = 100ms
 const retry_delay = 2s
 
+// Nothing but these touches a file, and each has claims of its own.
+claim never uses files except [storage.open, DataFile.save, export_fleet]
+
 type State {
   screen: view.Screen,
   file: DataFile,
@@ -38,6 +41,15 @@ type State {
 fn State.is_saved(self) -> Bool { @saved_revision == @screen.app.revision }
 
 fn State.save(edit self, path: Path) {
+  // Work counts as saved only once the file has taken it.
+  claim if @saved_revision != old @saved_revision {
+    any DataFile.save(_, to, fleet) returned _ {
+      to == path and identical(fleet, @screen.app.fleet.value)
+    }
+  }
+
+  claim if succeeds { @is_saved() }
+
   if @is_saved() { return }
   @file.save(path, @screen.app.fleet.value)
   @saved_revision = @screen.app.revision
@@ -62,6 +74,18 @@ fn write_export(edit state: State, options: Options) {
 }
 
 fn export_fleet(fleet: Fleet, options: Options) -> Notice {
+  claim never uses files except [files.read, io.save]
+  claim before io.save(to, bytes, _) {
+    (any io.is_same_file(first, second) returned false {
+      first == to and second == options.file.path()
+    })
+      and (last export.to_csv(exported) returned text
+        and identical(exported, fleet)
+        and bytes == text.bytes)
+  }
+
+  claim (result is :done(_)) == (io.save returned _)
+
   if fleet.tree.nodes.all((_, node) => node.kind is :group) {
     return :refused("There are no computers to export.")
   }

@@ -11,8 +11,23 @@ pub type DataFile {
   attempt: Frozen<Snapshot>? = none,
 }
 
+// Says that this session opened the file with these contents, or wrote them, or may have.
+spec fn DataFile.is_own(self, bytes: List<u8>?) -> Bool {
+  bytes == @known.bytes or (@attempt is some(tried) and bytes == tried.bytes)
+}
+
 // A file that's missing counts as an empty fleet, and is made by the first save.
 pub fn open(path: Path) -> (DataFile, Fleet) {
+  claim never uses files except [file_changes.snapshot]
+
+  // The contents that a save will expect are the ones that were read into the fleet.
+  claim file_changes.snapshot.calls.size == 1
+  claim if succeeds {
+    last file_changes.snapshot returned read
+      and read.bytes == result.0.known.bytes
+      and result.0.attempt is none
+  }
+
   snapshot = file_changes.snapshot(path)
   fleet = if snapshot.bytes is some(bytes) {
     document.decode(bytes)
@@ -25,6 +40,22 @@ pub fn open(path: Path) -> (DataFile, Fleet) {
 
 // Replaces the whole file in one step. If someone else has changed it, this fails with :changed.
 pub fn DataFile.save(edit self, path: Path, fleet: Fleet) {
+  // The only write is one that compares first, and with contents that this session has seen.
+  claim never uses files except [file_changes.snapshot, Snapshot.replace_if_unchanged]
+  claim before Snapshot.replace_if_unchanged(expected, to, bytes, _) {
+    to == path and bytes == document.encode(fleet).bytes and (old self).is_own(expected.bytes)
+  }
+
+  // Nobody else's contents are ever taken for this session's.
+  claim every bytes: List<u8>? {
+    if @is_own(bytes) {
+      (old self).is_own(bytes)
+        or (bytes is some(written) and written == document.encode(fleet).bytes)
+    }
+  }
+
+  claim if succeeds { Snapshot.replace_if_unchanged returned _ }
+
   if @attempt is some(tried) and file_changes.snapshot(path).bytes == tried.bytes { @known = tried }
 
   text = document.encode(fleet)
