@@ -7,17 +7,22 @@ part proofs/cleanup
 import ./fleet { Entry, Fleet, locks, resolved, same_entries_except }
 import ./tree { Id }
 
-// Says that the tree, every computer's values and every lock are the same.
+// Says that the tree, every computer's values, every lock and every value that a lock overrules are
+// the same, and that no computer has a new override.
 pub spec fn is_equivalent(before: Fleet, after: Fleet) -> Bool {
   identical(after.tree, before.tree)
     and every id: Id, setting: Text { is_equivalent_at(before, after, id, setting) }
 }
 
 pub spec fn is_equivalent_at(before: Fleet, after: Fleet, id: Id, setting: Str) -> Bool {
-  has_lock = locks(before, id, setting) or locks(after, id, setting)
-  (not before.tree.is_computer(id)
-      or resolved(after, id, setting).value == resolved(before, id, setting).value)
-    and (not has_lock or after.entry(id, setting) == before.entry(id, setting))
+  was = resolved(before, id, setting)
+  now = resolved(after, id, setting)
+  has_lock = was.is_locked or locks(before, id, setting) or locks(after, id, setting)
+  has_same_entry = after.entry(id, setting) == before.entry(id, setting)
+  now.is_locked == was.is_locked
+    and (not has_lock or has_same_entry)
+    and (not before.tree.is_computer(id)
+      or (now.value == was.value and (has_same_entry or after.entry(id, setting) is none)))
 }
 
 pub fn cleaned(fleet: Fleet) -> Fleet {
@@ -69,6 +74,7 @@ fn is_following(fleet: Fleet, id: Id, group: Id, setting: Str) -> Bool {
 
 // Moves the value that's most repeated below `group` into it, unless a computer would notice.
 fn lift(edit fleet: Fleet, group: Id, branch: [Id], setting: Str) {
+  proved require not fleet.tree.is_computer(group)
   proved require every id: Id {
     if fleet.tree.has(id) and fleet.tree.covers(group, id) { branch.has(id) }
   }
