@@ -27,9 +27,18 @@ test "any setting and value read back" (setting: Text, entry: Entry) {
   expect decode(encode(fleet)).entry(root, setting) == entry
 }
 
+test "any names that are accepted read back" (names: (Text, Text, Text)) {
+  var fleet = fleet_of([])
+  fleet.rename(root, names.0) catch _ {}
+  group = fleet.add(root, names.1, :group) catch _ { root }
+  _ = fleet.add(group, names.2, :computer) catch _ { root }
+  expect decode(encode(fleet)).tree.nodes == fleet.tree.nodes
+}
+
 test "a file that isn't one tree is refused, with the reason" {
   expect refusal("") == "There are no groups."
   expect refusal(`{"path":"A","kind":"computer"}`) == "A: It needs a group above it."
+  expect refusal(`{"path":" A","kind":"group"}`) == " A: {Problem.bad_name.message}"
   expect refusal(`{"path":"A/B","kind":"group"}`) == "A/B: It needs a group above it."
   expect refusal(top + `,{"path":"B","kind":"group"}`) == "B: There's already a top group."
   expect refusal(top + `,{"path":"A/B/C","kind":"group"}`) == "A/B/C: Its group isn't listed."

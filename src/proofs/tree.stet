@@ -35,3 +35,11 @@ proof fn last_slash_splits(start_a: [u8], end_a: [u8], start_b: [u8], end_b: [u8
   prove whole[..start_a.size] == start_a and whole[..start_b.size] == start_b
   prove whole[start_a.size + 1..] == end_a and whole[start_b.size + 1..] == end_b
 }
+
+pub proof fn adding_keeps_paths(before: Tree, after: Tree, added: Id, id: Id) {
+  require same_nodes_except(before, after, added) and not before.has(added) and before.has(id)
+  claim after.path_of(id) == before.path_of(id)
+  decreases before.depth(id)
+
+  if before.parent(id) is some(parent) { adding_keeps_paths(before, after, added, parent) }
+}
