@@ -1,0 +1,315 @@
+// Generated sessions, typed into the real view and compared with a plain model. They cover what the
+// proofs don't: which command each key runs and on what, and the text of a preview's rows.
+import extra/term_ui as ui
+import ./app { App }
+import ./fleet { Entry }
+import ./helpers { Setting, Value, fleet_of, model_path }
+import ./view { Screen }
+
+// The model has the entries of each path. A name that starts with "pc" is a computer's.
+type Model = Map<Text, Map<Text, Entry>>
+
+fn name_of(path: Str) -> Str { path.cut_last('/').1 else path }
+
+fn parent_of(path: Str) -> Str { path.cut_last('/').0 }
+
+fn is_computer(path: Str) -> Bool { name_of(path).starts_with("pc") }
+
+fn is_in(path: Str, top: Str) -> Bool { path == top or path.starts_with("{top}/") }
+
+// Returns the entry that decides the setting: the highest lock, or else the nearest.
+fn winner(model: Model, path: Str, setting: Str) -> Entry? {
+  above = model.keys().filter(group => is_in(path, group)).sorted_by(group => group.size)
+  entries = above.filter_map(group => model[group].get(setting))
+  entries.first_where(entry => entry.is_locked) else entries.last()
+}
+
+fn value_at(model: Model, path: Str, setting: Str) -> Text? { winner(model, path, setting)?.value }
+
+fn is_below_lock(model: Model, path: Str, setting: Str) -> Bool {
+  path != "Acme" and winner(model, parent_of(path), setting)?.is_locked == true
+}
+
+fn relocated(path: Str, from: Str, to: Str) -> Text {
+  if is_in(path, from) { to + path[from.size..] } else { path }
+}
+
+fn with_branch_at(model: Model, from: Str, to: Str) -> Model {
+  Map.of_pairs(model.map((path, own) => (relocated(path, from, to), own)))
+}
+
+// Returns a row for each setting whose two cells differ, in the words of a preview.
+fn differences(model: Model, cells: fn(Str, Str) -> (Text, Text)) -> List<Text> {
+  var rows = List<Text>()
+  for path, _ in model {
+    for setting in Setting.all {
+      (now, after) = cells(path, setting.name)
+      if now != after { rows.push("{name_of(path)} {setting.name} {now} {after}") }
+    }
+  }
+
+  rows.sorted()
+}
+
+fn value_cell(model: Model, path: Str, setting: Str) -> Text {
+  value_at(model, path, setting) else "(not set)"
+}
+
+fn entry_cell(model: Model, path: Str, setting: Str) -> Text {
+  entry = model[path].get(setting) else return "(inherited)"
+  "{entry.value else "(not set)"}{if entry.is_locked { ", locked" } else { "" }}"
+}
+
+type User { screen: Screen, session: ui.Session }
+
+const home = "\x1b[H"
+const down = "\x1b[B"
+const escape = "\x1b"
+
+// Returns the lines of the screen, without borders or runs of spaces.
+fn User.press(edit self, keys: Str) -> List<Text> {
+  @session.send_keys(keys, uses_alt: false)
+  frame =
+    @session.render((edit provider) => with ui.View = edit provider { view.show(edit @screen) })
+  frame.text().lines().map(line => line.replace("│", " ").words().list().join(" "))
+}
+
+fn table_rows(lines: [Text]) -> List<Text> {
+  header = lines.find_where(line => line == "Where Setting Now After") else return []
+  lines[header + 1..]
+    .filter(
+      line => line.words().get(1) is some(word)
+        and Setting.from_name(word) is not none
+        and not line.contains(":")
+    )
+    .sorted()
+}
+
+// Returns the paths in the order of the tree's rows.
+fn User.paths(self) -> List<Text> {
+  @screen.app.rows.map(id => model_path(@screen.app.fleet.value, id))
+}
+
+fn User.actual(self) -> Model {
+  fleet = @screen.app.fleet.value
+  Map.of(fleet.tree.nodes.keys(), id => (model_path(fleet, id), fleet.entries.get(id) else Map()))
+}
+
+// Returns false if the table has no row for the setting.
+fn User.press_on(edit self, setting: Str, key: Str) -> Bool {
+  row = @screen.app.settings.find_where(name => name == setting) else return false
+  _ = @press("\t{home}{down.repeat(row)}{key}\t")
+  true
+}
+
+// Returns the model after the move, or none if it's refused.
+fn User.move(edit self, model: Model, top: Str, pick: u8, keeps_behavior: Bool) -> Model? {
+  groups =
+    @paths().filter(path => not (is_computer(path) or is_in(path, top) or path == parent_of(top)))
+  if groups.is_empty() { return none }
+  row = Int(pick) % groups.size
+  to = "{groups[row]}/{name_of(top)}"
+  adopt_screen = @press("m{down.repeat(row)}\r")
+  if model.has(to) {
+    expect adopt_screen.any(line => line.contains("already has a member"))
+    _ = @press(escape)
+    return none
+  }
+
+  adopted = with_branch_at(model, top, to)
+  expect table_rows(adopt_screen) == differences(
+    model,
+    (path, setting) => (
+      value_cell(model, path, setting),
+      value_cell(adopted, relocated(path, top, to), setting),
+    ),
+  )
+  if not keeps_behavior {
+    _ = @press("y")
+    return adopted
+  }
+
+  lock_count = Setting.all.count(setting => {
+    is_below_lock(adopted, to, setting.name)
+      and model.any(
+        (path, _) => value_at(model, path, setting.name)
+          != value_at(adopted, relocated(path, top, to), setting.name)
+      )
+  })
+
+  keep_screen = @press("k")
+  expect keep_screen.count(line => line.contains(" locks ")) == lock_count
+  _ = @press("y")
+  if lock_count > 0 {
+    _ = @press("{escape}{escape}")
+    return none
+  }
+
+  // Only the top of the branch may get overrides.
+  var kept = copy adopted
+  kept[to] = @actual()[to]
+  expect table_rows(keep_screen) == differences(
+    adopted,
+    (path, setting) => (entry_cell(adopted, path, setting), entry_cell(kept, path, setting)),
+  )
+  expect differences(
+    model,
+    (path, setting) => (
+      value_cell(model, path, setting),
+      value_cell(kept, relocated(path, top, to), setting),
+    ),
+  ).is_empty()
+  kept
+}
+
+fn User.clean_up(edit self, model: Model) -> Model? {
+  shown = table_rows(@press("c"))
+  if shown.is_empty() { return none }
+  _ = @press("y")
+  cleaned = @actual()
+  expect Set.of(cleaned.keys()) == Set.of(model.keys())
+  expect shown == differences(
+    model,
+    (path, setting) => (entry_cell(model, path, setting), entry_cell(cleaned, path, setting)),
+  )
+  for path in model.keys().filter(path => is_computer(path)) {
+    expect Setting.all.all(
+      setting => value_at(cleaned, path, setting.name) == value_at(model, path, setting.name)
+    )
+  }
+
+  cleaned
+}
+
+type Name = one | two
+
+type Command =
+  | set(Setting, Value)
+  | lock(Setting)
+  | inherit(Setting)
+  | add(is_computer: Bool, Name)
+  | rename(Name)
+  | delete
+  | move(pick: u8, keeps_behavior: Bool)
+  | clean_up
+
+// Runs the command on `path`, which is selected. Returns the model after it, or none if it's
+// refused.
+fn User.run(edit self, model: Model, path: Str, command: Command) -> Model? {
+  var next = copy model
+  match command {
+    :set(setting, value) => {
+      is_refused = is_below_lock(model, path, setting.name)
+      if value is :unset {
+        if not @press_on(setting.name, "n") { return none }
+      } else {
+        _ = @press("s{setting.name}\r{value.name}\r{if is_refused { escape } else { "" }}")
+      }
+
+      if is_refused { return none }
+      next[path][setting.name] = Entry {
+        value: if value is :unset { none } else { value.name },
+        is_locked: model[path].get(setting.name)?.is_locked == true,
+      }
+    }
+    :lock(setting) => {
+      if not @press_on(setting.name, "l")
+          or is_computer(path)
+          or is_below_lock(model, path, setting.name) {
+        return none
+      }
+
+      next[path][setting.name] = Entry {
+        value: value_at(model, path, setting.name),
+        is_locked: model[path].get(setting.name)?.is_locked != true,
+      }
+    }
+    :inherit(setting) => {
+      _ = @press_on(setting.name, "i")
+      _ = try next[path].swap_remove(setting.name)
+    }
+    :add(adds_computer, name) => {
+      (key, prefix) = if adds_computer { ("a", "pc-") } else { ("g", "") }
+      added = "{if is_computer(path) { parent_of(path) } else { path }}/{prefix}{name.name}"
+      _ = @press("{key}{name_of(added)}\r{escape}")
+      if model.has(added) { return none }
+      next[added] = Map()
+    }
+    :rename(name) => {
+      if path == "Acme" { return none }
+      renamed = "{parent_of(path)}/{if is_computer(path) { "pc-" } else { "" }}{name.name}"
+      _ = @press("r\x15{name_of(renamed)}\r{escape}")
+      if renamed != path and model.has(renamed) { return none }
+      next = with_branch_at(model, path, renamed)
+    }
+    :delete => {
+      _ = @press("dy")
+      if path == "Acme" { return none }
+      next.retain((other, _) => not is_in(other, path))
+    }
+    :move(pick, keeps_behavior) => return @move(model, path, pick, keeps_behavior)
+    :clean_up => return @clean_up(model)
+  }
+
+  next
+}
+
+type Step = run(row: u8, Command) | undo | redo
+
+const start: List<Text> = [
+  ". proxy=red",
+  "Lab proxy=blue vpn!=red",
+  "Lab/Bench/pc-one vpn=blue",
+  "Lab/pc-two proxy=red",
+  "Sales/East vpn=red",
+  "Sales/East/pc-one proxy=blue",
+  "Sales/East/pc-two proxy=blue",
+  "Sales/pc-one vpn=blue",
+]
+
+fn check_session(steps: [Step]) {
+  var user = User {
+    screen: Screen.new(App.new(fleet_of(start))),
+    session: ui.Session.new((100, 70)),
+  }
+
+  // These are all the versions that undo and redo can reach, and the position of the present one.
+  var versions: List<Model> = [user.actual()], at = 0
+  for step in steps {
+    match step {
+      :run(pick, command) => {
+        paths = user.paths()
+        row = Int(pick) % paths.size
+        _ = user.press("{home}{down.repeat(row)}")
+        if user.run(versions[at], paths[row], command) is some(next) {
+          at += 1
+          versions.truncate(at)
+          versions.push(next)
+        }
+      }
+      :undo => {
+        _ = user.press("u")
+        if at > 0 { at -= 1 }
+      }
+      :redo => {
+        _ = user.press("U")
+        if at + 1 < versions.size { at += 1 }
+      }
+    }
+
+    expect user.actual() == versions[at]
+  }
+}
+
+test "a session agrees with the model after every command" (
+  commands: [(u8, Command); 4],
+  steps: [Step; 6],
+) {
+  set_time_limit(120s)
+  check_session(commands.map(((row, command)) => Step.run(row, command)) + steps)
+}
+
+test "each move of the starting tree shows what it then does" {
+  set_time_limit(120s)
+  check_session([:run(u8(each(1..10)), :move(u8(each(0..4)), each(false, true))), :undo, :redo])
+}
