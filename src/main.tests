@@ -50,6 +50,13 @@ test "a file that isn't valid is refused and left alone" {
   expect Log.lines == ["organizer: that file isn't valid: There are no groups."]
 }
 
+test "a file that can't be read isn't taken for an empty tree" {
+  run_as_written()
+  io.make_folders("office.json")
+  expect main() == 1 and Log.lines.any(line => line.contains("office.json"))
+  expect Stdout.out.is_empty()
+}
+
 test "work that can't be saved is warned of, and printed at the end" {
   run_as_written()
   Fs.free_bytes = 0

@@ -143,6 +143,14 @@ test "a move adopts its surroundings or keeps its behavior, as chosen" {
   expect after_typing("{lab_into_sales}kyu", campus).fleet() == campus
 }
 
+test "the marked way to move is the chosen one, and the overrides are counted" {
+  adopting = after_typing(lab_into_sales, campus)
+  expect adopting.shows("(•) a Adopt") and adopting.shows("( ) k Keep")
+  keeping = after_typing("{lab_into_sales}k", campus)
+  expect keeping.shows("( ) a Adopt")
+  expect keeping.shows("(•) k Keep the current behavior Takes 1 override. No value changes.")
+}
+
 test "a move that can't keep its behavior is refused with the lock, and can still adopt" {
   run = after_typing("/Sales\rmLab\rky")
   expect run.shows("Refused, because of 1 lock.") and run.fleet() == office
