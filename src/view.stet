@@ -24,6 +24,8 @@ pub type Screen { pub readonly app: App, dialog: Dialog? = none }
   claim is_current(@dialog, @app.fleet)
 
 spec fn is_current(dialog: Dialog?, fleet: Frozen<Fleet>) -> Bool {
+  opaque
+
   match dialog {
     some(:move(move)) => move.is_for(fleet)
     some(:cleanup(cleanup)) => cleanup.is_for(fleet)
@@ -61,7 +63,10 @@ pub fn show(edit screen: Screen) {
     settings_panel(edit screen.app, edit screen.dialog)
   })
 
+  // This step and the next keep the proof quick.
+  prove is_current(screen.dialog, screen.app.fleet)
   if screen.dialog is none { command_keys(edit screen) }
+  prove is_current(screen.dialog, screen.app.fleet)  // as above
   status_line(screen.app)
   ui.key_help()
   if edit screen.dialog is some(dialog) and show_dialog(edit screen.app, edit dialog) {
@@ -192,6 +197,7 @@ fn tree_row(app: App, id: Id) {
 
 fn settings_panel(edit app: App, edit dialog: Dialog?) {
   claim if old dialog is not none { is_unchanged(old app, app) and identical(dialog, old dialog) }
+  claim if old dialog is none { dialog is none or dialog is some(:setting(_)) }
 
   ui.panel(app.fleet.tree.path(app.selected), width: :fill, padding: (1, 0), () => {
     app.setting_row = ui.table_list(
