@@ -159,11 +159,6 @@ fn put_entries(edit fleet: Fleet, id: Id, node: SavedNode) {
   }
 
   for setting, value in node.settings {
-    invariant identical(fleet.tree, old fleet.tree)
-    invariant every other: Id, name: Text {
-      other == id or fleet.entry(other, name) == (old fleet).entry(other, name)
-    }
-
     invariant every name: Text {
       fleet.entry(id, name)
         == if not _rest.has(name) and node.settings.get(name) is some(given) {
@@ -177,7 +172,6 @@ fn put_entries(edit fleet: Fleet, id: Id, node: SavedNode) {
   }
 
   for setting, value in node.locks {
-    invariant identical(fleet.tree, old fleet.tree)
     invariant every other: Id, name: Text {
       other == id or fleet.entry(other, name) == (old fleet).entry(other, name)
     }

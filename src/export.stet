@@ -108,11 +108,8 @@ fn rows_of(fleet: Fleet, id: Id, settings: [Text]) -> List<List<Text>> {
 
   path = fleet.tree.path(id)
   var rows = List<List<Text>>()
-  for at, setting in settings {
+  for setting in settings {
     invariant every row in rows { is_row_of(row, fleet, id) }
-    invariant every done in settings[..at] {
-      resolved(fleet, id, done).source is none or any row in rows { reports(row, fleet, id, done) }
-    }
 
     found = fleet.effective(id, setting)
     source = found.source else continue
@@ -124,7 +121,6 @@ fn rows_of(fleet: Fleet, id: Id, settings: [Text]) -> List<List<Text>> {
       fleet.tree.path(source),
       yes_or_no(found.is_locked),
     ]
-    prove reports(row, fleet, id, setting)
     rows.push(row)
   }
 

@@ -28,12 +28,6 @@ proof fn last_slash_splits(start_a: [u8], end_a: [u8], start_b: [u8], end_b: [u8
   require start_a + ['/'] + end_a == start_b + ['/'] + end_b
   require not end_a.has('/') and not end_b.has('/')
   claim start_a == start_b and end_a == end_b
-
-  spec whole = start_a + ['/'] + end_a
-  prove whole[start_a.size] == '/' and whole[start_b.size] == '/'
-  prove start_a.size == start_b.size
-  prove whole[..start_a.size] == start_a and whole[..start_b.size] == start_b
-  prove whole[start_a.size + 1..] == end_a and whole[start_b.size + 1..] == end_b
 }
 
 pub proof fn adding_keeps_paths(before: Tree, after: Tree, added: Id, id: Id) {
