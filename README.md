@@ -33,20 +33,73 @@ The tree's file is JSON that lists each group and computer by its path, so a scr
 from an inventory. See examples/office.json. A value is text, or null for "not set".
 
 ## What's proved
-- The highest lock above a computer decides its value. With no lock, the nearest value does. The
-  source of a value is at or above the computer, and really holds that value.
-- Cleanup changes no computer's values, no lock, and nothing about the shape of the tree.
+The proofs are about calls that return. They don't rule out a panic, or show that cleanup ends.
+
+**Inheritance.** The highest lock above a computer decides its value. With no lock, the nearest
+value does. The source of a value is at or above the computer, and really holds that value.
+
+**The tree.** No group is ever inside itself, no two groups or computers have the same path, and no
+computer holds a lock. Which names are valid, and which count as the same, is only tested.
+
+**Cleanup** changes no computer's values, no lock, no value that a lock overrules, and nothing about
+the tree's shape or names. It gives no computer a new override. That it lifts what it can is only
+tested.
+
+**Moves.**
+- A move puts the branch in the chosen group, and everything else stays in its own. Nothing is lost
+  or renamed.
 - A move that keeps behavior changes no value on any computer or group. If a lock refuses it, each
   lock that's named is the winning one at the destination, and would change a value in the branch.
-- A move puts the branch in the chosen group, and everything else stays in its own. Nothing is
-  lost, and no group ends up inside itself.
-- The list behind a move's preview has every value that would change, and no others.
+  That it names all such locks, and adds only the overrides that it needs, is only tested.
+- Otherwise a move fails only if it's of the top group, into a computer, into its own branch or onto
+  a taken name, and the reason that it gives is true.
+
+**Previews.**
+- The rows for a move that adopts have every value that would change. The rows for a cleanup, or for
+  a move that keeps behavior, have every stored value or lock that would be added, replaced or
+  removed. Neither has any others.
+- While a preview is open, nothing changes until `y`. That applies the very fleet whose rows were
+  drawn, and those rows start from the present fleet. After a lock has refused a move, `y` does
+  nothing until you choose to adopt.
+- This stops where the rows are handed to the table. Their text on the screen, that none is
+  repeated, and that `y` is offered at all, are only tested.
+
+**Commands.**
+- Setting, locking and inheriting change just that setting's entry on the selected group or
+  computer. So no other setting changes, and nothing outside that branch. Setting and locking are
+  refused below a lock, locking on a computer, and inheriting where there's no entry to drop. They
+  aren't refused otherwise.
+- Deleting removes just the selected branch. Deleting, adding and renaming change no value on
+  anything else that stays, and a renamed group or computer keeps its own.
+- Each of those, a move and a cleanup is one step to undo, and one that's refused changes neither
+  the fleet nor the steps. Undo gives back the very fleet from before, and redo the one from after.
+  The session's first fleet always stays within reach.
+- This starts where a command is called. That a key or a form calls the right one, on the right
+  row and with what was typed, is only tested.
+
+**The export** has a row for every computer, and for every setting that applies to it. Every column
+of those rows is true, and there's no other row but the header. This stops where the rows are handed
+to the CSV writer. The quoting, the order and that no row is repeated are only tested.
+
+**The file.**
+- The list of nodes that's saved has exactly the fleet's paths, kinds, values and locks, and a fleet
+  that's read has exactly those of its list. The JSON between the two, and that a saved file is
+  accepted, are only tested.
+- Every change marks the fleet as unsaved, and only a save that succeeds clears that mark. When the
+  saves happen is only tested.
+- The tree's file is only written by a call that first compares it with contents that this session
+  opened or tried to save. The export is the only other file that's written.
+
+## What's checked at run time
+- Each save makes that comparison, and is refused if the file differs. Sessions take turns at it,
+  but another program's write in the instant after the comparison could be lost.
+- Each export checks that it wouldn't replace the tree's file.
 
 ## What's only tested
-- That cleanup does lift what it can, and that a move adds only the overrides that it needs.
-- That a move is otherwise refused only for a taken name or an impossible destination.
-- The screens and keys, including that `y` applies what was previewed, the preview's list of
-  overrides, and undo.
-- The export, against a plain model of inheritance.
-- That the file reads back, survives a power cut, and isn't saved over another session's changes.
+Besides what's named above:
+- Generated sessions, typed into the real screen, against a plain model. Each preview's rows are
+  read from the screen and compared with what `y` then does.
+- Folding, finding, and the rest of what the screen shows.
+- That the file survives a power cut and a kill, that a failed save is retried, and that of two
+  sessions that save at once, one is told.
 - The built program, on 2,000 computers with 40 settings each.
