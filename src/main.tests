@@ -144,3 +144,12 @@ test "an export that can't be written says so" {
   Stdin.after(2s, "q")
   expect main() == 0 and Stdout.out.contains("Not exported")
 }
+
+test "Alt-B goes back a word in a form, and what's typed next goes into the value" {
+  run_as_written()
+  Stdin.after(1s, "sbanner\rstaff only\r\t\r")
+  Stdin.after(2s, "\x1bb")
+  Stdin.after(3s, "internal \r")
+  Stdin.after(4s, "\x03")
+  expect main() == 130 and on_disk() == [". banner=staff internal only"]
+}
