@@ -153,3 +153,21 @@ test "Alt-B goes back a word in a form, and what's typed next goes into the valu
   Stdin.after(4s, "\x03")
   expect main() == 130 and on_disk() == [". banner=staff internal only"]
 }
+
+test "no key with Alt lets typing out of a form or a search" {
+  run_as_written()
+  Stdin.after(1s, "sdns\ra\rgLab\r" + each("a", "r", "s", "/", "\t\r"))
+  Stdin.after(2s, "\x1b" + each("b", "f", "d", "y", "\x7f"))
+
+  // Outside a dialog, this would undo both changes.
+  Stdin.after(3s, "uu")
+  Stdin.after(4s, "\x03")
+  expect main() == 130 and on_disk() == [". dns=a", "Lab"]
+}
+
+test "Esc by itself closes a form" {
+  run_as_written()
+  Stdin.after(1s, "apc-1\rapc-2\x1b")
+  Stdin.after(2s, "q")
+  expect main() == 0 and on_disk() == [".", "pc-1"]
+}
