@@ -108,15 +108,11 @@ fn export_fleet(fleet: Fleet, options: Options) -> Notice {
 // Takes over the terminal, runs the view until it ends, and then puts the terminal back.
 fn run_on_screen(edit state: State, options: Options) -> ui.Ending {
   (ending, received) = terminal.full_screen(time_to_stop, screen => with ScreenIo = screen.io() {
-    ui.run(
-      edit state,
-      ui.Options { uses_alt: false },
-      (edit draft, edit provider) => with ui.View = edit provider {
-        view.show(edit draft.screen)
-        if ui.is_pressed(:char('x'), help: "export") { write_export(edit draft, options) }
-        autosave(edit draft, options.file.path())
-      },
-    )
+    ui.run(edit state, (edit draft, edit provider) => with ui.View = edit provider {
+      view.show(edit draft.screen)
+      if ui.is_pressed(:char('x'), help: "export") { write_export(edit draft, options) }
+      autosave(edit draft, options.file.path())
+    })
   })
 
   // If a signal stopped the program, it exits by that signal once main has returned.
