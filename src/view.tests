@@ -18,8 +18,8 @@ const office: List<Text> = [
 type Run { app: App, screen: Text }
 
 // Types the keys into a session that starts with the fleet that `lines` describe.
-fn after_typing(keys: Str, lines: [Text] = office) -> Run {
-  var screen = Screen.new(App.new(fleet_of(lines))), session = ui.Session.new((100, 24))
+fn after_typing(keys: Str, lines: [Text] = office, size: (Int, Int) = (100, 24)) -> Run {
+  var screen = Screen.new(App.new(fleet_of(lines))), session = ui.Session.new(size)
   session.send_keys(keys, uses_alt: false)
   frame = session.render((edit provider) => with ui.View = edit provider { show(edit screen) })
   Run { app: screen.app, screen: frame.text() }
@@ -209,4 +209,22 @@ test "no command gets past an open preview" {
   run = after_typing("sdns\rb\r{preview}uUlindsx\ty", lines)
   expect run.fleet() == after_typing("sdns\rb\r{preview}y", lines).fleet()
   expect run.app.revision == 2
+}
+
+const finance = "Europe-and-Africa/United-Kingdom/London-Headquarters/Finance-and-Accounting"
+const pac = "https://config.intranet.acme.example/proxy/autoconfig/europe/united_kingdom"
+
+test "long paths and values can be told apart, from choosing a move to accepting it" {
+  lines: List<Text> = [
+    "{finance} pac={pac}/finance.pac",
+    "{finance}/Payroll/pc-london-finance-01",
+    "{finance}/Treasury pac={pac}/treasury.pac",
+  ]
+  (keys, text) = each(
+    ("mtreasury\r", "treasury.pac"),
+    ("mtreasury\r", "Accounting/Treasury"),
+    ("m", "Accounting/Treasury"),
+    ("", "pc-london-finance-01"),
+  )
+  expect after_typing("/pc-\r{keys}", lines, (80, 24)).shows(text)
 }
