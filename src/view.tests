@@ -228,3 +228,54 @@ test "long paths and values can be told apart, from choosing a move to accepting
   )
   expect after_typing("/pc-\r{keys}", lines, (80, 24)).shows(text)
 }
+
+// Returns letters that no other `block` has, so that each can be looked for on a screen.
+fn letters(block: Int, count: Int) -> Text {
+  List
+    .filled_by(count, n => "{Char.of(u32(0x1401 + block * 200 + n)) else panic("it's a letter")}")
+    .join("")
+}
+
+// Returns every letter that's on the screen after the keys, or comes into view with Right.
+fn readable(keys: Str, lines: [Text], size: (Int, Int)) -> Set<Char> {
+  var screen = Screen.new(App.new(fleet_of(lines))), session = ui.Session.new(size)
+  var seen = Set<Char>()
+  session.send_keys(keys, uses_alt: false)
+  for _ in 0..20 {
+    frame = session.render((edit provider) => with ui.View = edit provider { show(edit screen) })
+    seen.extend(frame.text().char_list())
+    session.send_keys(right)
+  }
+
+  seen
+}
+
+type NameSize = Int where 1 <= it <= 60
+type ValueSize = Int where 1 <= it <= 200
+type Columns = Int where 60 <= it <= 120
+type Rows = Int where 20 <= it <= 40
+
+test "whatever its length, all that a choice depends on can be read" (
+  names: (NameSize, NameSize),
+  values: (ValueSize, ValueSize),
+  size: (Columns, Rows),
+) {
+  (group, setting) = (letters(0, names.0), letters(0, 200).last_bytes(names.1 * 3))
+  (was, offered) = (letters(1, values.0), letters(2, values.1))
+  lines: List<Text> = [
+    "Old {setting}={was}",
+    "Old/pc-1",
+    "Old/pc-2 {setting}={was}",
+    "{finance}/{group} {setting}={offered}",
+  ]
+  choose = "/pc-1\rm{group}"
+  (keys, text) = each(
+    ("/pc-1\rmaccounting/", group),
+    ("{choose}\r", group + setting + was + offered),
+    ("{choose}\rk", group + setting + was),
+    ("c", setting + was),
+    ("/pc-1\r\t", setting + was),
+    ("/{group}\rd", group),
+  )
+  expect readable(keys, lines, size).has_all(Set.of(text.char_list()))
+}
