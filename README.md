@@ -24,6 +24,9 @@ locks refuse that. Then press `c` to preview a cleanup.
 | Both | Tab switch, `s` set a value, `c` clean up, `x` export, `/` find, `u` undo, `U` redo, `q` quit |
 | A preview | `a` adopt or `k` keep for a move, `y` accept, Esc go back |
 
+A cell that's too narrow ends in …, and the selected row is spelled out below its table. In the
+settings and in a preview, ← → scroll that text if it's long.
+
 The number beside a name counts its own values, and is yellow if one of them is a lock.
 
 `x` writes every computer's settings with their sources to effective-settings.csv in the working

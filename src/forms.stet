@@ -101,6 +101,7 @@ pub fn removal_dialog(edit app: App) -> Bool {
   var is_done = false
   ui.dialog("remove", "Delete {app.selected_name()}?", gap: 1, () => {
     tree = app.fleet.tree
+    ui.text(tree.path(app.selected))
     ui.text("This deletes {headcount(tree, tree.branch(app.selected).keys())}.")
     hint("y delete  Esc keep")
     if ui.is_pressed(:char('y')) {

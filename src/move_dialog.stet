@@ -129,8 +129,8 @@ fn MoveDialog.show_plan(edit self, edit app: App, plan: Plan) -> Bool {
 
   var is_done = false
   name = plan.adopting.before.tree.name(plan.top)
-  title = "Move {name} into {app.fleet.tree.path(plan.destination)}"
-  ui.dialog("move", title, width: :fill, height: :fill, () => {
+  ui.dialog("move", "Move {name}", width: :fill, height: :fill, () => {
+    ui.text("Into {app.fleet.tree.path(plan.destination)}")
     choice_line("a  Adopt the new surroundings", plan.effect, not @keeps_behavior)
     choice_line("k  Keep the current behavior", plan.keeping.effect(), @keeps_behavior)
     ui.separator()

@@ -44,7 +44,7 @@ pub fn Picker.show(edit self, title: Str) -> Answer {
       matches.value.size,
       @row,
       takes_focus: false,
-      at => ui.label(matches.value[at].path),
+      at => ui.text(matches.value[at].path),
     )
     if not @problem.is_empty() { ui.text(@problem, style: ui.theme().error) }
     ui.label("↑↓ choose  Enter accept  Esc cancel", style: ui.theme().muted)

@@ -13,9 +13,19 @@ const columns = [
   ui.TableColumn { title: "After" },
 ]
 
+const max_detail_rows = 6
+
+// Shows the whole text, however long it is. Up and Down belong to the table, so Left and Right
+// scroll this.
 pub fn details(text: Str) {
   ui.separator()
-  ui.column(height: :fixed(3), () => ui.text(text))
+
+  // Each new text starts at its top.
+  ui.component(text, () => {
+    ui.scroll("details", takes_focus: false, height: :at_most(max_detail_rows), () => ui.text(text))
+    if ui.is_pressed(:left) { ui.scroll_by("details", -1) }
+    if ui.is_pressed(:right, help: "read on") { ui.scroll_by("details", 1) }
+  })
 }
 
 // Returns the selected row.

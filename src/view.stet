@@ -9,7 +9,7 @@ import ./move_dialog { MoveDialog }
 import ./picker { Picker }
 import ./previews
 import ./tree { Id, Problem, root }
-import ./wording { explanation, source_text, value_text }
+import ./wording { explanation, place_text, source_text, value_text }
 
 type Dialog =
   | name(NameForm)
@@ -199,7 +199,7 @@ fn settings_panel(edit app: App, edit dialog: Dialog?) {
   claim if old dialog is not none { is_unchanged(old app, app) and identical(dialog, old dialog) }
   claim if old dialog is none { dialog is none or dialog is some(:setting(_)) }
 
-  ui.panel(app.fleet.tree.path(app.selected), width: :fill, padding: (1, 0), () => {
+  ui.panel(place_text(app.fleet.tree, app.selected), width: :fill, padding: (1, 0), () => {
     app.setting_row = ui.table_list(
       "settings",
       setting_columns,

@@ -47,7 +47,8 @@ test "the selected computer's settings are shown with their sources" {
   run = after_typing("{down}{down}\t{down}{down}")
   expect run.shows("dns (not set)") and run.shows("proxy b from Lab")
   expect run.shows("vpn on locked by Lab")
-  expect run.shows("vpn is on, locked by Acme/Lab. That overrules the value here:")
+  expect run.shows("vpn is on, locked by Acme/Lab. That overrules the value")
+    and run.shows("here: off.")
 }
 
 test "a group or a computer is added to the selected group, or beside the selected computer" {

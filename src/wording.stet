@@ -45,6 +45,12 @@ pub fn explanation(fleet: Fleet, id: Id, setting: Str) -> Text {
   "{origin} Otherwise it would be {sourced_text(fleet, id, above)}."
 }
 
+// Puts the name first, as in "pc-01 in Acme/Sales", for a title whose end may be cut off.
+pub fn place_text(tree: Tree, id: Id) -> Text {
+  parent = tree.parent(id) else return tree.name(id)
+  "{tree.name(id)} in {tree.path(parent)}"
+}
+
 // Counts the ids by kind, as in "3 computers and 1 group".
 pub fn headcount(tree: Tree, ids: [Id]) -> Text {
   computer_count = ids.count(id => tree.is_computer(id))
