@@ -1,6 +1,7 @@
 // A Session runs the view with no terminal.
 import ./document
-import ./helpers { describe, fleet_of }
+import ./fleet { Entry }
+import ./helpers { describe, fleet_of, id_of }
 
 const down = "\x1b[B"
 const escape = "\x1b"
@@ -19,7 +20,11 @@ type Run { app: App, screen: Text }
 
 // Types the keys into a session that starts with the fleet that `lines` describe.
 fn after_typing(keys: Str, lines: [Text] = office, size: (Int, Int) = (100, 24)) -> Run {
-  var screen = Screen.new(App.new(fleet_of(lines))), session = ui.Session.new(size)
+  after_typing_into(fleet_of(lines), keys, size)
+}
+
+fn after_typing_into(fleet: Fleet, keys: Str, size: (Int, Int) = (100, 24)) -> Run {
+  var screen = Screen.new(App.new(fleet)), session = ui.Session.new(size)
   session.send_keys(keys, uses_alt: false)
   frame = session.render((edit provider) => with ui.View = edit provider { show(edit screen) })
   Run { app: screen.app, screen: frame.text() }
@@ -279,4 +284,16 @@ test "whatever its length, all that a choice depends on can be read" (
     ("/{group}\rd", group),
   )
   expect readable(keys, lines, size).has_all(Set.of(text.char_list()))
+}
+
+test "a preview shows how two values differ, even by a character that can't be seen" {
+  (was, offered, row) = each(
+    ("on\u{a0}", "on", "“on‹U+00A0›” on"),
+    ("o\u{200b}n", "on", "“o‹U+200B›n” on"),
+    ("a\nb", "a?b", "“a‹U+000A›b” a?b"),
+  )
+  var fleet = fleet_of(["Old/Lab", "Sales"])
+  fleet.put(id_of(fleet, "Old"), "vpn", Entry { value: was })
+  fleet.put(id_of(fleet, "Sales"), "vpn", Entry { value: offered })
+  expect after_typing_into(fleet, lab_into_sales).shows("Lab vpn {row}")
 }
