@@ -297,3 +297,9 @@ test "a preview shows how two values differ, even by a character that can't be s
   fleet.put(id_of(fleet, "Sales"), "vpn", Entry { value: offered })
   expect after_typing_into(fleet, lab_into_sales).shows("Lab vpn {row}")
 }
+
+test "a setting whose name only looks like another's is marked" {
+  lines: List<Text> = [". vpn!=on", "Old/Lab", "Sales vpn\u{200b}=off"]
+  keys = each("", lab_into_sales, "{lab_into_sales}k")
+  expect after_typing(keys, lines).shows("“vpn‹U+200B›” (")
+}
