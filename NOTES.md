@@ -31,6 +31,8 @@
   applies again once the lock is gone.
 - A setting that's typed in another case takes the spelling that's already in use. In the file, a
   setting's name is exact. Values are exact text, and an empty one is different from "not set".
+- On the screen, a value or a setting's name is put in “quotes” if it's hard to see or could be
+  taken for the screen's own words. A character that can't be seen is spelled out, as in ‹U+00A0›.
 - A move's preview lists groups as well as computers. It leaves out a value that stays the same and
   only gets another source or lock.
 - Cleanup covers the whole tree. A group takes the commonest value among the overrides nearest below

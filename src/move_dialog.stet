@@ -8,7 +8,7 @@ import ./move { Conflict, prevents }
 import ./picker { Picker }
 import ./previews
 import ./tree { Id, is_moved }
-import ./wording { headcount, value_text }
+import ./wording { exact_text, headcount, value_text }
 
 type Keeping = kept(EntryPreview) | refused(List<Conflict>)
 
@@ -189,7 +189,7 @@ fn conflict_list(fleet: Fleet, conflicts: [Conflict], selected: Size) -> Size {
     conflict = conflicts[at]
     current = fleet.effective(conflict.member, conflict.setting).value
     ui.text(
-      "{fleet.tree.path(conflict.holder)} locks {conflict.setting} to {value_text(conflict.locked_value)},",
+      "{fleet.tree.path(conflict.holder)} locks {exact_text(conflict.setting)} to {value_text(conflict.locked_value)},",
       style: ui.theme().error,
     )
     ui.text("but {fleet.tree.path(conflict.member)} has {value_text(current)}.")

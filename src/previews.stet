@@ -4,7 +4,7 @@ import extra/term_ui as ui
 import extra/tui { Style }
 import ./changes { EntryPreview, ValuePreview }
 import ./fleet { Entry }
-import ./wording { entry_text, sourced_text, value_text }
+import ./wording { entry_text, exact_text, sourced_text, value_text }
 
 const columns = [
   ui.TableColumn { title: "Where" },
@@ -45,7 +45,7 @@ pub fn value_table(preview: ValuePreview, selected: Size) -> Size {
         0 => ui.label(after.tree.name(change.id), style: Style {
           bold: not after.tree.is_computer(change.id),
         })
-        1 => ui.label(change.setting)
+        1 => ui.label(exact_text(change.setting))
         2 => ui.label(value_text(change.before.value))
         else => ui.label(value_text(change.after.value), style: Style {
           color: if change.after.is_locked { :yellow } else { :cyan },
@@ -56,7 +56,7 @@ pub fn value_table(preview: ValuePreview, selected: Size) -> Size {
 
   if changes.get(row) is some(change) {
     details(
-      "{before.tree.path(change.id)}: {change.setting} goes from {sourced_text(before, change.id, change.before)} to {sourced_text(after, change.id, change.after)}."
+      "{before.tree.path(change.id)}: {exact_text(change.setting)} goes from {sourced_text(before, change.id, change.before)} to {sourced_text(after, change.id, change.after)}."
     )
   }
 
@@ -83,7 +83,7 @@ pub fn entry_table(preview: EntryPreview, selected: Size) -> Size {
         0 => ui.label(after.tree.name(change.id), style: Style {
           bold: not after.tree.is_computer(change.id),
         })
-        1 => ui.label(change.setting)
+        1 => ui.label(exact_text(change.setting))
         2 => ui.label(own_text(change.before), style: Style { dim: change.before is none })
         else => ui.label(
           own_text(change.after),
@@ -95,7 +95,7 @@ pub fn entry_table(preview: EntryPreview, selected: Size) -> Size {
 
   if changes.get(row) is some(change) {
     details(
-      "{after.tree.path(change.id)}: {change.setting} goes from {own_text(change.before)} to {own_text(change.after)}."
+      "{after.tree.path(change.id)}: {exact_text(change.setting)} goes from {own_text(change.before)} to {own_text(change.after)}."
     )
   }
 

@@ -9,7 +9,7 @@ import ./move_dialog { MoveDialog }
 import ./picker { Picker }
 import ./previews
 import ./tree { Id, Problem, root }
-import ./wording { explanation, place_text, source_text, value_text }
+import ./wording { exact_text, explanation, place_text, source_text, value_text }
 
 type Dialog =
   | name(NameForm)
@@ -240,7 +240,7 @@ fn setting_cell(app: App, setting: Str, column: Size) {
   }
 
   match column {
-    0 => ui.label(setting, style: style)
+    0 => ui.label(exact_text(setting), style: style)
     1 => ui.label(value_text(found.value), style: style)
     else => ui.label(source_text(app.fleet.value, app.selected, found), style: style)
   }

@@ -1,13 +1,29 @@
 // How values and their sources are put to the user.
+import unicode
 import ./fleet { Effective, Entry, Fleet }
 import ./tree { Id, Tree }
 
-pub fn value_text(value: Text?) -> Text {
-  text = value else return "(not set)"
-
-  // Quotes keep a blank value visible, and tell a value in parentheses from "(not set)".
-  if text.is_empty() or text.trim() != text or text.starts_with("(") { "“{text}”" } else { text }
+fn is_hidden(char: Char) -> Bool {
+  not unicode.is_printable(char) or unicode.is_default_ignorable(char)
 }
+
+// Shows a value or a setting's name so that it can't be taken for another. It's quoted if it's hard
+// to see, or resembles the screen's own words, such as "(not set)" and "on, locked".
+pub fn exact_text(text: Str) -> Text {
+  chars = text.char_list()
+  is_visible =
+    not text.is_empty() and text.trim() == text and not chars.any(char => is_hidden(char))
+  is_like_ours = text.starts_with("(") or text.starts_with("“") or text.ends_with(", locked")
+  if is_visible and not is_like_ours { return text }
+
+  shown = chars.map(char => {
+    if is_hidden(char) or char == '‹' { "‹U+{Int(char).hex(4).upper_ascii()}›" } else { "{char}" }
+  })
+
+  "“{shown.join("")}”"
+}
+
+pub fn value_text(value: Text?) -> Text { exact_text(value else return "(not set)") }
 
 pub fn entry_text(entry: Entry) -> Text {
   value_text(entry.value) + if entry.is_locked { ", locked" } else { "" }
@@ -31,10 +47,11 @@ pub fn sourced_text(fleet: Fleet, id: Id, found: Effective) -> Text {
 
 // Says in full what a setting comes to at `id`, and what it overrides or is overruled by.
 pub fn explanation(fleet: Fleet, id: Id, setting: Str) -> Text {
+  name = exact_text(setting)
   found = fleet.effective(id, setting)
-  source = found.source else return "Nothing here or above sets {setting}."
+  source = found.source else return "Nothing here or above sets {name}."
   verb = if found.is_locked { "locked" } else { "set" }
-  origin = "{setting} is {value_text(found.value)}, {verb} by {fleet.tree.path(source)}."
+  origin = "{name} is {value_text(found.value)}, {verb} by {fleet.tree.path(source)}."
   own = fleet.entry(id, setting) else return origin
   if source != id {
     return "{origin} That overrules the value here: {entry_text(own)}."
