@@ -1,4 +1,5 @@
 // These tests run the real main on a fake terminal. Time is simulated, so waiting takes no time.
+import file_details
 import sockets { FakeSignals }
 import system { FakeDisk, FakeEnv, FakeLog, FakeStdin, FakeStdout }
 import tasks
@@ -170,4 +171,15 @@ test "Esc by itself closes a form" {
   Stdin.after(1s, "apc-1\rapc-2\x1b")
   Stdin.after(2s, "q")
   expect main() == 0 and on_disk() == [".", "pc-1"]
+}
+
+test "the export doesn't take the tree's place through a link while that file is missing" {
+  run_as_written()
+  file_details.make_symlink("office.json", "out.csv")
+  Env.arguments = ["office.json", "--export-to", "out.csv"]
+  Stdin.after(1s, "apc-1\r")
+  Stdin.after(3s, "x")
+  Stdin.after(4s, "q")
+  expect main_with(2s, () => { Fs.files.swap_remove("office.json") }) == 0
+  expect not Fs.files.has("office.json") and Stdout.out.contains("Not exported")
 }
