@@ -183,3 +183,27 @@ test "the export doesn't take the tree's place through a link while that file is
   expect main_with(2s, () => { Fs.files.swap_remove("office.json") }) == 0
   expect not Fs.files.has("office.json") and Stdout.out.contains("Not exported")
 }
+
+test "however the two files are named, the export is refused just if they're the same" {
+  run_as_written()
+  io.make_folders("data")
+  file_details.make_symlink("data/office.json", "link")
+  file_details.make_symlink("link", "link-to-link")
+  file_details.make_symlink("data", "folder")
+  file_details.make_symlink("data/out.csv", "out-link")
+
+  names: List<Text> = ["data/office.json", "link", "link-to-link", "folder/office.json"]
+  export_to = each(names + ["data/out.csv", "out-link"])
+  is_missing = each(false, true)
+  Env.arguments = [each(names), "--export-to", export_to]
+  Stdin.after(1s, "apc-1\r")
+  Stdin.after(3s, "x")
+  Stdin.after(4s, "q")
+  expect main_with(2s, () => {
+    if is_missing { Fs.files.swap_remove("data/office.json") }
+  }) == 0
+
+  expect Fs.files.get("data/office.json").map(bytes => bytes.starts_with("\{"))
+    == if is_missing { none } else { true }
+  expect Fs.files.has("data/out.csv") != names.has(export_to)
+}
