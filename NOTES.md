@@ -46,4 +46,4 @@
 - A file that isn't valid is refused, and left as it is.
 - The export has a row for each setting that applies to a computer, or one blank row if none does. A
   cell that a spreadsheet would run as a formula gets a ' in front.
-- An export onto the tree's own file is refused, even while that file is missing.
+- An export onto the tree's own file is refused, even through a link or while that file is missing.

@@ -2,6 +2,7 @@
 //
 // Organizes the settings that computers inherit from nested groups.
 import cli
+import file_details
 import io
 import screen_io { ScreenIo }
 import system
@@ -73,6 +74,12 @@ fn write_export(edit state: State, options: Options) {
   state.screen.notify(export_fleet(state.screen.app.fleet.value, options))
 }
 
+// Compares where the two paths lead, even if there's no file there. The links are only followed to
+// compare them, so one that was planted can't choose what's written.
+fn is_same_place(first: Path, second: Path) -> Bool {
+  io.is_within(file_details.resolve_link(first), file_details.resolve_link(second))
+}
+
 fn export_fleet(fleet: Fleet, options: Options) -> Notice {
   claim never uses files except [files.read, io.save]
   claim before io.save(to, bytes, _) {
@@ -92,8 +99,7 @@ fn export_fleet(fleet: Fleet, options: Options) -> Notice {
 
   path: Path = options.export_to?.path() else "effective-settings.csv"
   {
-    // The second test compares the names, in case the tree's file is missing.
-    if io.is_same_file(path, options.file.path()) or io.is_within(path, options.file.path()) {
+    if io.is_same_file(path, options.file.path()) or is_same_place(path, options.file.path()) {
       return :refused("Not exported: that would overwrite the tree.")
     }
 
