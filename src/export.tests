@@ -59,3 +59,8 @@ test "the export agrees with the model, in every row and column" (sprouts: List<
   computers = fleet.tree.outline().filter(id => fleet.tree.nodes[id].kind is :computer)
   expect csv.rows(to_csv(fleet), ',')[1..] == computers.flat_map(id => model_rows(fleet, id))
 }
+
+test "the export is marked as UTF-8, so that Excel doesn't garble a name" {
+  text = to_csv(fleet_of(["München/pc-1"]))
+  expect text.starts_with("\u{feff}computer,") and csv.rows(text, ',')[1][0] == "Acme/München/pc-1"
+}
