@@ -46,4 +46,5 @@
 - A file that isn't valid is refused, and left as it is.
 - The export has a row for each setting that applies to a computer, or one blank row if none does. A
   cell that a spreadsheet would run as a formula gets a ' in front.
+- The export is UTF-8, and starts with a byte-order mark so that Excel knows.
 - An export onto the tree's own file is refused, even through a link or while that file is missing.

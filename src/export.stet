@@ -3,6 +3,9 @@ import csv
 import ./fleet { Fleet, resolved }
 import ./tree { Id }
 
+// Without this, Excel doesn't read the file as UTF-8.
+const byte_order_mark = "\u{feff}"
+
 const header: List<Text> = ["computer", "setting", "value", "is_set", "source", "is_locked"]
 
 // Says that the row gives this computer's value for the setting, and where that comes from.
@@ -55,7 +58,7 @@ pub fn to_csv(fleet: Fleet) -> Text {
   // What's returned is the writer's text, with all of those rows in it.
   claim before csv.Writer.write_row(_, _) { not csv.Writer.take_text called }
   claim csv.Writer.take_text.calls.size == 1
-  claim last csv.Writer.take_text returned text and text == result
+  claim last csv.Writer.take_text returned text and result == byte_order_mark + text
 
   var writer = csv.Writer.for_people(',')
   writer.write_row(header)
@@ -79,7 +82,7 @@ pub fn to_csv(fleet: Fleet) -> Text {
     if fleet.tree.is_computer(id) { write_rows(edit writer, rows_of(fleet, id, settings)) }
   }
 
-  writer.take_text()
+  byte_order_mark + writer.take_text()
 }
 
 fn write_rows(edit writer: csv.Writer, rows: [List<Text>]) {
