@@ -303,3 +303,7 @@ test "a setting whose name only looks like another's is marked" {
   keys = each("", lab_into_sales, "{lab_into_sales}k")
   expect after_typing(keys, lines).shows("“vpn‹U+200B›” (")
 }
+
+test "a new group isn't folded because an undone one was" {
+  expect after_typing("gOne\r{left}ugTwo\r", []).shows("▾ Two")
+}
