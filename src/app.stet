@@ -189,6 +189,7 @@ pub fn App.add(edit self, name: Str, kind: Kind) {
   }
 
   claim identical(@fleet.entries, (old @fleet).entries)
+  claim if succeeds { not @folded.has(@selected) }
 
   var fleet = copy @fleet.value
   id = fleet.add(@current_group(), name, kind)
