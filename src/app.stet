@@ -194,6 +194,7 @@ pub fn App.add(edit self, name: Str, kind: Kind) {
   var fleet = copy @fleet.value
   id = fleet.add(@current_group(), name, kind)
   @commit(Frozen.of(fleet), id, "Added {name}")
+  @unfold()  // The id may have been that of a folded group that was undone.
 }
 
 pub fn App.rename(edit self, name: Str) {

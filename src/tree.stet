@@ -3,7 +3,8 @@ part proofs/tree
 
 import unicode
 
-// An id stays with its group or computer through moves and renames, and is never used again.
+// An id stays with its group or computer through moves and renames. A tree never uses one again,
+// but an earlier version of it, which undo goes back to, may give the same id to something else.
 pub type Id = distinct Int
 
 pub const root = Id(0)
