@@ -51,9 +51,11 @@ tested.
 **Moves.**
 - A move puts the branch in the chosen group, and everything else stays in its own. Nothing is lost
   or renamed.
-- A move that keeps behavior changes no value on any computer or group. If a lock refuses it, each
-  lock that's named is the winning one at the destination, and would change a value in the branch.
-  That it names all such locks, and adds only the overrides that it needs, is only tested.
+- A move that keeps behavior changes no value on any computer or group. It adds overrides only at
+  the top of the branch, and a setting that was locked for the moved group stays locked. That it
+  adds only those that it needs is only tested.
+- If a lock refuses it, each lock that's named is the winning one at the destination, and would
+  change a value in the branch. That it names all such locks is only tested.
 - Otherwise a move fails only if it's of the top group, into a computer, into its own branch or onto
   a taken name, and the reason that it gives is true.
 

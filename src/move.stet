@@ -34,13 +34,26 @@ pub spec fn prevents(fleet: Fleet, top: Id, destination: Id, conflict: Conflict)
     and resolved(fleet, conflict.member, conflict.setting).value != lock.value
 }
 
+// Says that only `top` has other entries than before, and that a group stays under its locks.
+pub spec fn only_overrides(before: Fleet, after: Fleet, top: Id) -> Bool {
+  (every id: Id, setting: Text {
+    id == top or after.entry(id, setting) == before.entry(id, setting)
+  })
+    and every setting: Text {
+      if resolved(before, top, setting).is_locked and not before.tree.is_computer(top) {
+        resolved(after, top, setting).is_locked
+      }
+    }
+}
+
 // Adds overrides at the top of the branch, so that no value changes.
 pub fn keeping(fleet: Fleet, top: Id, destination: Id) -> Outcome {
   require fleet.tree.has(top) and fleet.tree.has(destination)
   claim if succeeds {
     match result {
-      :kept(moved) =>
-        is_moved(fleet.tree, moved.tree, top, destination) and same_values(fleet, moved)
+      :kept(moved) => is_moved(fleet.tree, moved.tree, top, destination)
+        and same_values(fleet, moved)
+        and only_overrides(fleet, moved, top)
       :refused(found) => not found.is_empty()
         and every conflict in found { prevents(fleet, top, destination, conflict) }
     }
@@ -59,6 +72,12 @@ pub fn keeping(fleet: Fleet, top: Id, destination: Id) -> Outcome {
     }
   } by {
     value_is_kept(fleet, moved, top, destination, id, setting)
+  }
+
+  prove every setting: Text {
+    resolved(moved, destination, setting) == resolved(fleet, destination, setting)
+  } by {
+    outside_is_untouched(fleet, moved, top, destination, destination, setting)
   }
 
   :kept(moved)

@@ -4,7 +4,7 @@ import extra/tui { Style }
 import ./app { App, is_one_step, is_unchanged }
 import ./changes { EntryPreview, ValuePreview }
 import ./fleet { Fleet, same_values }
-import ./move { Conflict, prevents }
+import ./move { Conflict, only_overrides, prevents }
 import ./picker { Picker }
 import ./previews
 import ./tree { Id, is_moved }
@@ -19,6 +19,7 @@ type Plan { top: Id, destination: Id, adopting: ValuePreview, effect: Text, keep
     :kept(preview) => identical(preview.before, @adopting.before)
       and is_moved(preview.before.tree, preview.after.tree, @top, @destination)
       and same_values(preview.before.value, preview.after.value)
+      and only_overrides(preview.before.value, preview.after.value, @top)
     :refused(conflicts) => not conflicts.is_empty() and every conflict in conflicts {
       prevents(@adopting.before.value, @top, @destination, conflict)
     }
