@@ -1,6 +1,19 @@
 # Notes
 
 ## Open questions
+- **Is the export for spreadsheets or for scripts?** It's taken to be for spreadsheets, so text that
+  could run as a formula is marked, and `ALL,-SSLv2` is written as `ALL,'-SSLv2`. A script that
+  applied those values would get them wrong. The alternative is exact text, with no marks.
+- **Where should work go if it can't be saved?** It's printed at the end. At 500 computers that's
+  more than a terminal may keep, and if the terminal has closed, it's lost. The alternative is a
+  rescue file beside the tree, which the program would need leave to write.
+- **Should a session notice that someone else has changed the file?** It only does at its next save.
+  Until then it shows, previews and exports the tree that it opened, with no warning.
+- **Are `Proxy` and `proxy` in the file one setting?** They're taken to be two, so a lock on one
+  doesn't hold the other. The alternative is to refuse a file that has both.
+- **May cleanup replace a group's own value?** It's taken to, if no computer inherits that value.
+  So a default of `blocked` that every computer overrides can become `allowed`, for empty subgroups
+  and later computers too. The preview shows the group's change.
 - **Does "keeps every value" cover groups too?** It's taken to. A move that keeps behavior is
   refused if a lock would change a group's value, even where no computer's would change, since the
   next computer to join that group would get the new value.
@@ -40,11 +53,12 @@
   can change, and with it what a computer that's added later gets.
 - Cleanup also drops an override that equals what it would inherit. It leaves alone any value that a
   lock overrules.
-- Undo goes back to the start of the session.
+- Undo goes back to the start of the session. Each step keeps a copy of the fleet in memory.
 - If a save fails, or someone else has changed the file, a warning stays up and the save is retried.
   If it still fails at the end, the tree is printed as JSON and the exit code is 1.
 - A file that isn't valid is refused, and left as it is.
 - The export has a row for each setting that applies to a computer, or one blank row if none does. A
-  cell that a spreadsheet would run as a formula gets a ' in front.
+  cell that a spreadsheet would run as a formula gets a ' in front. So does such text after a comma,
+  a semicolon, a tab or a line break inside a cell.
 - The export is UTF-8, and starts with a byte-order mark so that Excel knows.
 - An export onto the tree's own file is refused, even through a link or while that file is missing.

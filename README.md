@@ -30,7 +30,8 @@ settings and in a preview, ← → scroll that text if it's long.
 The number beside a name counts its own values, and is yellow if one of them is a lock.
 
 `x` writes every computer's settings with their sources to effective-settings.csv in the working
-folder, or to the file that `--export-to` names, and replaces what was there.
+folder, or to the file that `--export-to` names, and replaces what was there. It's meant for a
+spreadsheet, so text that could run as a formula gets a ' before it, even inside a value.
 
 The tree's file is JSON that lists each group and computer by its path, so a script can write it
 from an inventory. See examples/office.json. A value is text, or null for "not set".
@@ -84,7 +85,8 @@ tested.
 
 **The export** has a row for every computer, and for every setting that applies to it. Every column
 of those rows is true, and there's no other row but the header. This stops where the rows are handed
-to the CSV writer. The quoting, the order and that no row is repeated are only tested.
+to the CSV writer. The quoting, the marks on formulas, the order and that no row is repeated are
+only tested.
 
 **The file.**
 - The list of nodes that's saved has exactly the fleet's paths, kinds, values and locks, and a fleet
@@ -104,6 +106,8 @@ to the CSV writer. The quoting, the order and that no row is repeated are only t
 Besides what's named above:
 - Generated sessions, typed into the real screen, against a plain model. Each preview's rows are
   read from the screen and compared with what `y` then does.
+- That long names and values can be read in full, and that values which differ by a hidden character
+  look different.
 - Folding, finding, and the rest of what the screen shows.
 - That the file survives a power cut and a kill, that a failed save is retried, and that of two
   sessions that save at once, one is told.

@@ -15,7 +15,8 @@ test "each computer is listed, with its settings and their sources" {
 }
 
 test "a value can't break out of its cell, or run as a formula" {
-  (value, cell) = each(("a,\"b\"\nc", "a,\"b\"\nc"), ("=1+1", "'=1+1"))
+  (value, cell) =
+    each(("a,\"b\"\nc", "a,\"b\"\nc"), ("=1+1", "'=1+1"), ("ALL,-SSLv2", "ALL,'-SSLv2"))
   var fleet = fleet_of(["pc-1"])
   fleet.put(root, "banner", Entry { value })
   expect csv.rows(to_csv(fleet), ',')[1][2] == cell
