@@ -266,6 +266,7 @@ test "whatever its length, all that a choice depends on can be read" (
   values: (ValueSize, ValueSize),
   size: (Columns, Rows),
 ) {
+  set_time_limit(120s)
   (group, setting) = (letters(0, names.0), letters(0, 200).last_bytes(names.1 * 3))
   (was, offered) = (letters(1, values.0), letters(2, values.1))
   lines: List<Text> = [
