@@ -1,8 +1,9 @@
 // These tests run whole sessions of the real main on a simulated machine.
+import tasks
 import extra/tui
-import server/scenarios { HostProcess, becomes_true, read_file, start_command }
+import server/scenarios { HostProcess, becomes_true, read_file, start_command, write_file }
 import ./document
-import ./helpers { describe }
+import ./helpers { describe, fleet_of }
 import ./main
 
 fn screen(session: HostProcess) -> Text {
@@ -23,8 +24,13 @@ fn start() -> HostProcess {
   session
 }
 
-fn on_disk() -> List<Text> {
-  describe(document.decode(read_file("office.json") else return []))
+fn on_disk(name: Str = "office.json") -> List<Text> {
+  describe(document.decode(read_file(name) else return []))
+}
+
+// Writes the tree's file as another program would.
+fn write_office(proxy: Str) {
+  write_file("office.json", document.encode(fleet_of(["Berlin proxy={proxy}", "Berlin/pc-1"])))
 }
 
 test "a change is saved without quitting, so it survives a kill" with scenarios {
@@ -46,5 +52,27 @@ test "of two sessions that change the file at once, one is saved and the other i
     exits = (first.wait_for_exit(5s), second.wait_for_exit(5s))
     expect (exits == (0, 1) and on_disk() == [".", "pc-1"])
       or (exits == (1, 0) and on_disk() == [".", "pc-2"])
+  })
+}
+
+test "work that can't be saved outlasts the terminal, and a kill" with scenarios {
+  scenarios.run(main.main, autostart: false, () => {
+    write_office("proxy.berlin")
+    write_file("office.json.rescue-1", "other text")
+    session = start_command("office.json", has_terminal: true)
+    press(session, "", "Berlin")
+    write_office("proxy.new")
+    press(session, "anew-1\r", "Not saved")
+    press(session, "anew-2\r", "Added new-2.")
+    _ = tasks.sleep(1s)
+    expect screen(session).contains("office.json.rescue-2")
+    session.signal(each(:hup, :kill))
+    _ = session.wait_for_exit(5s)
+
+    expect on_disk("office.json.rescue-2")
+      == [".", "Berlin proxy=proxy.berlin", "Berlin/pc-1", "new-1", "new-2"]
+    expect on_disk() == [".", "Berlin proxy=proxy.new", "Berlin/pc-1"]
+    expect read_file("office.json.rescue-1") == "other text"
+    expect read_file("office.json.rescue-3") is none
   })
 }
