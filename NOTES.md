@@ -13,6 +13,8 @@ None.
 6. The export lists every computer's settings with their true sources.
 7. What I saved is what I get back, and a save never overwrites someone else's changes.
 8. Cleanup never changes the value of a group that had its own, however often I run it.
+9. Work that can't be saved is in a rescue file, wherever one can be written, and a rescue never
+   replaces or removes a file that this session didn't make.
 
 ## Other rules
 - There's one top group, which can be renamed but not moved or deleted.
@@ -49,8 +51,16 @@ None.
   and a second cleanup finds nothing to do. So a group goes on holding a value that it could inherit
   if, without that, it would lie open to another value that two or more overrides share.
 - Undo goes back to the start of the session. Each step keeps a copy of the fleet in memory.
-- If a save fails, or someone else has changed the file, a warning stays up and the save is retried.
-  If it still fails at the end, the tree is printed as JSON and the exit code is 1.
+- If a save fails for any reason, a warning stays up and the save is retried. The tree goes at once
+  to a rescue file, which the warning names and which is kept up to date. A save that succeeds
+  removes it.
+- A rescue file's name is the tree's with `.rescue-N` added, where N is the lowest free number
+  from 1. It's beside the tree, or in the working folder if that can't be written.
+- A session keeps one rescue file. If that can no longer be written, one in the other folder takes
+  over, and the old one is removed if it can be. If someone else changes or removes it, the session
+  makes another. A file counts as the session's for as long as it has the bytes that it was given.
+- Quitting unsaved names the rescue file on standard error, and the exit code is 1. The tree is
+  printed as JSON only if no rescue file holds its latest version.
 - A file that isn't valid is refused, and left as it is.
 - The export is UTF-8. It has a row for each setting that applies to a computer, or one blank row if
   none does.

@@ -10,7 +10,9 @@ that would change, and cleanup lifts repeated values into parents.
     cp examples/office.json tmp/office.json
     tmp/main tmp/office.json
 
-A file that doesn't exist yet starts an empty tree. Each change is saved as you make it.
+A file that doesn't exist yet starts an empty tree. Each change is saved as you make it. If that
+fails, your tree goes to a rescue file such as office.json.rescue-1, which the warning names. It
+opens like any tree, and is removed once a save succeeds.
 
 To try a move, type `/design` and Enter, then `m`, `london` and Enter. The preview lists the 12
 values that would change if Design adopted its new surroundings. Press `k` to see the 3 overrides

@@ -2,4 +2,6 @@ stet 55 sha384:26ddffcae810c9e652173bd82c143449b901fbec22662ef3d37be99e9c436ea6b
 
 // All that this program may access. If its code needs more, stet check says what to add.
 limits src/main.stet
-  may edit args, effective-settings.csv
+  // A rescue file goes beside the tree, and a `may` line can't name an argument's folder. The claim
+  // at the top of src/main.stet lists the functions that touch a file, and theirs say which.
+  may edit anything

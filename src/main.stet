@@ -12,6 +12,7 @@ import ./app { App, Notice }
 import ./document
 import ./export
 import ./fleet { Fleet }
+import ./rescue { Outcome, Rescue }
 import ./storage { DataFile }
 import ./view
 
@@ -30,13 +31,36 @@ const save_delay = 100ms
 const retry_delay = 2s
 
 // Nothing but these touches a file, and each has claims of its own.
-claim never uses files except [storage.open, DataFile.save, export_fleet]
+claim never uses files except [
+  storage.open,
+  DataFile.save,
+  Rescue.save,
+  Rescue.remove,
+  export_fleet,
+]
+
+// Why a revision couldn't be saved, and where it went instead.
+type FailedSave { revision: Int, reason: Text, outcome: Outcome }
+
+fn FailedSave.lines(self) -> List<Text> {
+  var lines: List<Text> = ["Not saved: {@reason}"]
+  match @outcome {
+    :rescued(path) => lines.push("Your work is in {path.display()}")
+    :failed(reason, earlier_version) => {
+      lines.push("Not rescued: {reason}")
+      if earlier_version is some(path) { lines.push("An earlier version is in {path.display()}") }
+    }
+  }
+
+  lines
+}
 
 type State {
   screen: view.Screen,
   file: DataFile,
   saved_revision: Int = 0,
-  save_problem: Text? = none,
+  rescue: Rescue,
+  failed_save: FailedSave? = none,
 }
 
 fn State.is_saved(self) -> Bool { @saved_revision == @screen.app.revision }
@@ -54,23 +78,41 @@ fn State.save(edit self, path: Path) {
   if @is_saved() { return }
   @file.save(path, @screen.app.fleet.value)
   @saved_revision = @screen.app.revision
-  @save_problem = none
 }
 
 // After a failure the session goes on, with a warning that stays until a save succeeds.
-fn State.save_or_warn(edit self, path: Path) {
-  @save(path) catch e { @save_problem = "{e}" }
+fn State.save_or_rescue(edit self, path: Path) {
+  // The latest tree is either saved or handed to the rescue, which is only removed after a save.
+  claim if @failed_save is some(failed) {
+    any Rescue.save(_, beside, fleet) returned outcome {
+      beside == path and identical(fleet, @screen.app.fleet.value) and outcome == failed.outcome
+    }
+  } else {
+    @is_saved()
+  }
+
+  claim before Rescue.remove(_) { State.save returned _ }
+
+  @save(path) catch e {
+    outcome = @rescue.save(path, @screen.app.fleet.value)
+    @failed_save = FailedSave { revision: @screen.app.revision, reason: "{e}", outcome }
+    return
+  }
+
+  @failed_save = none
+  @rescue.remove()
 }
 
 fn autosave(edit state: State, path: Path) {
-  delay = if state.save_problem is none { save_delay } else { retry_delay }
-  if not state.is_saved() and ui.every("save", delay) { state.save_or_warn(path) }
-  if state.save_problem is some(problem) { view.warning("Not saved: {problem}") }
+  is_retry = state.failed_save?.revision == state.screen.app.revision
+  delay = if is_retry { retry_delay } else { save_delay }
+  if not state.is_saved() and ui.every("save", delay) { state.save_or_rescue(path) }
+  if state.failed_save is some(failed) { view.warning(failed.lines().join("\n")) }
 }
 
 fn write_export(edit state: State, options: Options) {
   // A new tree is saved first, since a link to its file is only recognized once that exists.
-  state.save_or_warn(options.file.path())
+  state.save_or_rescue(options.file.path())
   state.screen.notify(export_fleet(state.screen.app.fleet.value, options))
 }
 
@@ -136,14 +178,21 @@ fn main() -> u8 {
     }
   }
 
-  var state = State { screen: view.Screen.new(App.new(fleet)), file }
+  var state = State { screen: view.Screen.new(App.new(fleet)), file, rescue: Rescue.new() }
   ending = run_on_screen(edit state, options) catch e {
     return io.report(1, "organizer: can't use the terminal: {e}")
   }
 
-  state.save(options.file.path()) catch e {
-    Console.print(document.encode(state.screen.app.fleet.value))
-    return io.report(1, "organizer: can't save, so your version is printed above: {e}")
+  state.save_or_rescue(options.file.path())
+  if state.failed_save is some(failed) {
+    var lines = failed.lines()
+    if failed.outcome is :failed(_, _) {
+      Console.print(document.encode(state.screen.app.fleet.value))
+      lines.push("Your version is printed above.")
+    }
+
+    for line in lines { Log.line("organizer: {system.unquoted_line(line)}") }
+    return 1
   }
 
   match ending {

@@ -76,3 +76,48 @@ test "work that can't be saved outlasts the terminal, and a kill" with scenarios
     expect read_file("office.json.rescue-3") is none
   })
 }
+
+// Starts a session, changes its file and adds new-1.
+fn start_unsaved() -> HostProcess {
+  write_office("proxy.berlin")
+  session = start_command("office.json", has_terminal: true)
+  press(session, "", "Berlin")
+  write_office("proxy.new")
+  press(session, "anew-1\r", "Your work is in ./office.json.rescue-1")
+  session
+}
+
+test "quitting unsaved names the rescue file, and prints no JSON" with scenarios {
+  scenarios.run(main.main, autostart: false, () => {
+    session = start_unsaved()
+    session.type_text(each("q", "\x03"))
+    expect session.wait_for_exit(5s) == 1 and session.stderr().contains("office.json.rescue-1")
+    expect not session.terminal_output().contains("nodes")
+  })
+}
+
+test "once the file is put back, the work is saved and the rescue file goes" with scenarios {
+  scenarios.run(main.main, autostart: false, () => {
+    session = start_unsaved()
+    write_office("proxy.berlin")
+    expect becomes_true(3s, () => not screen(session).contains("Not saved"))
+    expect on_disk().has("new-1") and read_file("office.json.rescue-1") is none
+    session.type_text("q")
+    expect session.wait_for_exit(5s) == 0
+  })
+}
+
+test "sessions that can't save at the same time each get a rescue file" with scenarios {
+  scenarios.run(main.main, autostart: false, () => {
+    sessions = [start(), start(), start()]
+    write_office("proxy.new")
+    for at, session in sessions { session.type_text("apc-{at}\rq") }
+    for at, session in sessions {
+      expect session.wait_for_exit(5s) == 1
+      expect [1, 2, 3].any(number => {
+        name = "office.json.rescue-{number}"
+        session.stderr().contains(name) and on_disk(name) == [".", "pc-{at}"]
+      })
+    }
+  })
+}

@@ -1,5 +1,7 @@
 // Types into the built program, PROGRAM, on a terminal of its own. It cleans up a fleet of 2,000
-// computers and moves a branch, and checks that the export has the same values afterward.
+// computers and moves a branch, and checks that the export has the same values afterward. Then it
+// changes the file, and checks that the work is rescued. The file isn't in the working folder, so
+// this also tries the limits in package.stet.
 import csv
 import exec
 import io
@@ -62,7 +64,8 @@ fn press(terminal: net.Conn, edit screen: tui.Pane, keys: Str, text: Str) {
 }
 
 fn main() {
-  io.save("office.json", large_fleet())
+  io.make_folders("data")
+  io.save("data/office.json", large_fleet())
   program = settings.program("PROGRAM") else panic("PROGRAM isn't set")
   options = exec.Start {
     input: :terminal,
@@ -72,7 +75,7 @@ fn main() {
     input_permit: exec.any_input(),
   }
 
-  :started(child) = exec.start("{program} office.json", options) else panic("it didn't start")
+  :started(child) = exec.start("{program} data/office.json", options) else panic("it didn't start")
   terminal = Exec.stream(child, :input) else panic("it has no terminal")
   var screen = tui.Pane.new(80, 24, 0)
   press(terminal, edit screen, "", "▾ Acme")
@@ -90,11 +93,20 @@ fn main() {
   press(terminal, edit screen, "x", "Exported")
   if exported_values() != before { panic("a value changed") }
 
+  // The export has just saved the tree.
+  saved = io.read_text("data/office.json")
+  io.save("data/office.json", large_fleet())
+  press(terminal, edit screen, "anew-1\r", "Your work is in data/office.json.rescue-1")
+  if not io.read_text("data/office.json.rescue-1").contains("new-1") { panic("it wasn't rescued") }
+  io.save("data/office.json", saved)
+
   // Read to the end, since it can't end while the terminal's buffer is full.
   terminal.add("q".bytes)
   while tasks.limit_waits(30s, () => terminal.next()) is not none {}
   if not exec.wait_for_end(child) is :exited(0) { panic("it didn't end cleanly") }
-  if not io.read_text("office.json").contains("Acme/site9/team00") {
-    panic("the move wasn't saved")
+  if not io.read_text("data/office.json").contains("Acme/site9/team00/new-1") {
+    panic("the move or the new computer wasn't saved")
   }
+
+  if io.list_names("data") != ["office.json"] { panic("the rescue file was left behind") }
 }

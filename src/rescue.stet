@@ -1,0 +1,129 @@
+// The file that holds a session's tree while the tree's own file can't be saved.
+import file_changes { Snapshot }
+import io
+import ./document
+import ./fleet { Fleet }
+
+// `versions` has what this session last wrote there. After a write that failed, it has both the old
+// contents and the new, since the file may hold either.
+type RescueFile { path: Path, versions: List<Frozen<Text>> }
+
+fn RescueFile.is_own(self, found: Snapshot) -> Bool {
+  found.bytes is some(bytes) and @versions.any(version => version.value.bytes == bytes)
+}
+
+// Returns none if someone else has changed or removed the file, which then isn't this session's.
+fn RescueFile.read(self) -> Snapshot? {
+  claim if succeeds and result is some(found) { @is_own(found) }
+
+  found = file_changes.snapshot(@path) catch io.Error { reason: :is_folder | :not_file, .. } {
+    return none
+  }
+
+  if @is_own(found) { found } else { none }
+}
+
+// Returns false if the file is no longer this session's.
+fn RescueFile.update(edit self, text: Frozen<Text>) -> Bool {
+  claim never uses files except [file_changes.snapshot, Snapshot.replace_if_unchanged]
+  claim before Snapshot.replace_if_unchanged(expected, to, bytes, _) {
+    to == (old self).path and (old self).is_own(expected) and bytes == text.value.bytes
+  }
+
+  found = @read() else return false
+  @versions.retain(version => found.bytes is some(bytes) and version.value.bytes == bytes)
+  if not @versions.has(text) {
+    @versions.push(text)
+    found.replace_if_unchanged(@path, text.value)
+  }
+
+  @versions = [text]
+  true
+}
+
+fn RescueFile.remove(self) {
+  claim never uses files except [file_changes.snapshot, Snapshot.remove_if_unchanged]
+  claim before Snapshot.remove_if_unchanged(expected, removed) {
+    removed == @path and @is_own(expected)
+  }
+
+  if @read() is some(found) { found.remove_if_unchanged(@path) }
+}
+
+type Folder = beside_tree | working
+
+fn Folder.other(self) -> Folder {
+  if self is :working { :beside_tree } else { :working }
+}
+
+fn Folder.rescue_path(self, tree_path: Path, number: Int) -> Path {
+  if self is :beside_tree { return "{tree_path}.rescue-{number}" }
+  name = tree_path.name() else fail io.error(tree_path, :invalid)
+  "./{name}.rescue-{number}"
+}
+
+// One file is in use. There's only another while an earlier one can't be removed.
+pub type Rescue { files: Map<Folder, RescueFile> = Map(), folder: Folder = :beside_tree }
+
+pub type Outcome = rescued(Path) | failed(reason: Text, earlier_version: Path?)
+
+pub fn Rescue.new() -> Rescue { Rescue {} }
+
+// Puts the fleet in the session's rescue file, which is made or moved if it has to be.
+pub fn Rescue.save(edit self, tree_path: Path, fleet: Fleet) -> Outcome {
+  // A file is only made under a free name, and only replaced or removed while it's this session's.
+  claim never uses files except [files.read, io.save_new, RescueFile.update, RescueFile.remove]
+
+  text = Frozen.of(document.encode(fleet))
+  path = @save_in(@folder, tree_path, text) catch e {
+    moved = @save_in(@folder.other(), tree_path, text) catch _ {
+      return :failed("{e}", @earlier_version())
+    }
+
+    @folder = @folder.other()
+    moved
+  }
+
+  @remove_from(@folder.other())
+  :rescued(path)
+}
+
+fn Rescue.save_in(edit self, folder: Folder, tree_path: Path, text: Frozen<Text>) -> Path {
+  if edit @files.get(folder) is some(file) and file.update(text) { return file.path }
+
+  var number = 0
+  loop {
+    number += 1
+    @files.swap_remove(folder)
+    path = folder.rescue_path(tree_path, number)
+    if io.exists(path) { continue }
+
+    // This comes first, since a write that fails may still have made the file.
+    @files[folder] = RescueFile { path, versions: [text] }
+    io.save_new(path, text.value) catch io.Error { reason: :exists, .. } { continue }
+    return path
+  }
+}
+
+fn Rescue.earlier_version(self) -> Path? {
+  for folder in [@folder, @folder.other()] {
+    file = @files.get(folder) else continue
+    if (file.read() catch _ { none }) is not none { return file.path }
+  }
+
+  none
+}
+
+// A file that can't be removed is remembered, for another try.
+fn Rescue.remove_from(edit self, folder: Folder) {
+  file = @files.get(folder) else return
+  file.remove() catch _ { return }
+  @files.swap_remove(folder)
+}
+
+pub fn Rescue.remove(edit self) {
+  claim never uses files except [RescueFile.remove]
+
+  for folder in Folder.all { @remove_from(folder) }
+  @folder = :beside_tree
+}

@@ -1,0 +1,69 @@
+import file_details
+import file_trees
+import sim
+import system { FakeDisk }
+import ./helpers { fleet_of }
+
+with Fs, Disk, FileInfo, FileControl = FakeDisk.new()
+
+fn rescued_to(outcome: Outcome) -> Text? {
+  if outcome is :rescued(path) { path.display() } else { none }
+}
+
+// This leaves out the hidden draft that std leaves if it can neither finish a write nor remove it.
+fn rescue_names() -> List<Text> {
+  Fs.files.keys().filter(path => not file_trees.is_unfinished(path.trim_prefix("data/")))
+}
+
+test "a name is taken by a folder, a broken link or another session's copy of the same tree" {
+  io.make_folders("office.json.rescue-1")
+  file_details.make_symlink("nowhere", "office.json.rescue-2")
+  io.save("office.json.rescue-3", document.encode(fleet_of(["pc-1"])))
+  io.save("office.json.rescue-5", "other text")
+
+  var rescue = Rescue.new()
+  expect rescued_to(rescue.save("office.json", fleet_of(["pc-1"]))) == "./office.json.rescue-4"
+  rescue.remove()
+  expect io.list_names(".") == [1, 2, 3, 5].map(number => "office.json.rescue-{number}")
+}
+
+test "a rescue file that someone has replaced is left to them, even by a save that succeeds" {
+  io.make_folders("data")
+  var rescue = Rescue.new()
+  _ = rescue.save("data/office.json", fleet_of(["pc-1"]))
+  io.remove("data/office.json.rescue-1")
+  io.make_folders("data/office.json.rescue-1")
+  expect rescued_to(rescue.save("data/office.json", fleet_of(["pc-2"])))
+    == "data/office.json.rescue-2"
+
+  io.save("data/office.json.rescue-2", "other text")
+  rescue.remove()
+  expect io.read_text("data/office.json.rescue-2") == "other text"
+}
+
+test "on a full disk, a rescue file still counts for the version that it holds" {
+  var rescue = Rescue.new()
+  _ = rescue.save("office.json", fleet_of(["pc-1"]))
+  Fs.free_bytes = 0
+  expect rescued_to(rescue.save("office.json", fleet_of(["pc-1"]))) == "./office.json.rescue-1"
+  expect rescue.save("office.json", fleet_of(["pc-2"])) is :failed(_, some(earlier))
+    and io.read_text(earlier) == document.encode(fleet_of(["pc-1"]))
+}
+
+test "whatever the disk does, a rescue that's reported is real, and no file is forgotten" {
+  io.make_folders("data")
+  var rescue = Rescue.new()
+  simulate(() => {
+    for name in ["pc-1", "pc-2", "pc-2", "pc-3"] {
+      fleet = fleet_of([name])
+      if rescued_to(rescue.save("data/office.json", fleet)) is some(path) {
+        expect Fs.files[path.trim_prefix("./")] == document.encode(fleet)
+      }
+    }
+  })
+
+  expect rescue.save("data/office.json", fleet_of(["pc-4"])) is :rescued(_)
+  expect rescue_names().size == 1
+  rescue.remove()
+  expect rescue_names().is_empty()
+}
