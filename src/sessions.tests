@@ -121,3 +121,23 @@ test "sessions that can't save at the same time each get a rescue file" with sce
     }
   })
 }
+
+test "a changed file is noticed with no key pressed, and isn't exported" with scenarios {
+  scenarios.run(main.main, autostart: false, () => {
+    write_office("proxy.berlin")
+    session = start_command("office.json", has_terminal: true)
+    press(session, "x", "Exported")
+    write_file("effective-settings.csv", "the earlier export")
+
+    write_office("proxy.new")
+    if each(false, true) {
+      expect becomes_true(3s, () => screen(session).contains("reopen"))
+    }
+
+    press(session, "x", "Not exported")
+    session.type_text("q")
+    expect session.wait_for_exit(5s) == 0
+    expect read_file("effective-settings.csv") == "the earlier export"
+    expect read_file("office.json.rescue-1") is none
+  })
+}
