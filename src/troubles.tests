@@ -36,8 +36,9 @@ type Office {
 
 fn json_of(lines: [Text]) -> Text { document.encode(fleet_of(lines)) }
 
-fn Office.start() -> Office {
-  lines: List<Text> = [".", "pc-0"]
+const one_computer: List<Text> = [".", "pc-0"]
+
+fn Office.start(lines: [Text] = one_computer) -> Office {
   write_file(tree_file, json_of(lines))
   session = start_command(tree_file, has_terminal: true)
   _ = tasks.sleep(1s)
@@ -48,6 +49,11 @@ fn Office.shows(self, text: Str) -> Bool {
   var pane = tui.Pane.new(80, 24, 0)
   _ = pane.push(@session.terminal_output().bytes)
   pane.frame(0).text().contains(text)
+}
+
+fn Office.type_keys(self, keys: Str) {
+  @session.type_text(keys)
+  _ = tasks.sleep(500ms)
 }
 
 // Returns the rescue files that the session made, in either folder.
@@ -135,5 +141,48 @@ test "unsaved work is in one rescue file if it can be, and nobody else's file is
     rescue = office.rescue_with_latest()
     expect office.session.terminal_output().contains(`"nodes"`) == (not is_saved and rescue is none)
     if not is_saved and rescue is some(name) { expect office.session.stderr().contains(name) }
+  })
+}
+
+const export_file = "effective-settings.csv"
+
+// The keys that open each kind of dialog, with some of its text. The previews fill the screen.
+const dialogs: List<(Text, Text)> = [
+  ("a", "Enter accept"),
+  ("/", "Enter accept"),
+  ("/pc-0\rm", "Enter accept"),
+  ("/pc-0\rm\r", "y move"),
+  ("c", "y clean up"),
+]
+
+test "the warning is up, and x is refused, just while the file is someone else's" (
+  events: [Event; event_count],
+) with scenarios {
+  set_time_limit(120s)
+  scenarios.run(main.main, autostart: false, () => {
+    var office = Office.start()
+    for event in events {
+      office.undergo(event)
+      expect office.shows("reopen") == office.theirs.has(tree_file)
+
+      remove_file(export_file)
+      office.type_keys("x")
+      is_theirs = office.theirs.get(tree_file) is some(some(_))
+      is_exported = not (is_theirs or office.is_full)
+      expect (read_file(export_file) is not none) == is_exported
+      expect office.shows(if is_exported { "Exported" } else { "Not exported" })
+    }
+  })
+}
+
+test "no dialog hides the warning, which comes and goes while it's open" with scenarios {
+  scenarios.run(main.main, autostart: false, () => {
+    (keys, text) = each(dialogs)
+    var office = Office.start([". dns=a", "Lab", "pc-0 dns=a"])
+    office.type_keys(keys)
+    office.undergo(each(Event.change_file, Event.remove_file))
+    expect office.shows("Someone else has") and office.shows("reopen it.") and office.shows(text)
+    office.undergo(:restore_file)
+    expect not office.shows("reopen") and office.shows(text)
   })
 }
