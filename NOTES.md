@@ -15,6 +15,7 @@ None.
 8. Cleanup never changes the value of a group that had its own, however often I run it.
 9. Work that can't be saved is in a rescue file, wherever one can be written, and a rescue never
    replaces or removes a file that this session didn't make.
+10. No export is written while the tree's file holds someone else's changes.
 
 ## Other rules
 - There's one top group, which can be renamed but not moved or deleted.
@@ -61,6 +62,11 @@ None.
   makes another. A file counts as the session's for as long as it has the bytes that it was given.
 - Quitting unsaved names the rescue file on standard error, and the exit code is 1. The tree is
   printed as JSON only if no rescue file holds its latest version.
+- Within three seconds of someone else changing or removing the file, a warning says so and says to
+  reopen it. It stays, in dialogs too, until the file has the bytes that this session left there.
+  Nothing is reloaded or merged.
+- `x` compares the file at that moment, and is refused if it holds someone else's contents. A
+  missing file doesn't stop the export. One that can't be read does, and is warned of too.
 - A file that isn't valid is refused, and left as it is.
 - The export is UTF-8. It has a row for each setting that applies to a computer, or one blank row if
   none does.

@@ -12,7 +12,8 @@ that would change, and cleanup lifts repeated values into parents.
 
 A file that doesn't exist yet starts an empty tree. Each change is saved as you make it. If that
 fails, your tree goes to a rescue file such as office.json.rescue-1, which the warning names. It
-opens like any tree, and is removed once a save succeeds.
+opens like any tree, and is removed once a save succeeds. If someone else changes the file, a
+warning tells you to reopen it, and the export is refused.
 
 To try a move, type `/design` and Enter, then `m`, `london` and Enter. The preview lists the 12
 values that would change if Design adopted its new surroundings. Press `k` to see the 3 overrides

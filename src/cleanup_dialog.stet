@@ -5,6 +5,7 @@ import ./changes { EntryPreview }
 import ./cleanup { is_equivalent }
 import ./fleet { Fleet }
 import ./previews
+import ./warning { show_warnings }
 
 pub type CleanupDialog { preview: Frozen<EntryPreview>, effect: Text, row: Size = 0 }
   claim is_equivalent(@preview.before.value, @preview.after.value)
@@ -26,7 +27,7 @@ pub fn CleanupDialog.open(fleet: Frozen<Fleet>) -> CleanupDialog? {
 }
 
 // Returns true when it's time to close.
-pub fn CleanupDialog.show(edit self, edit app: App) -> Bool {
+pub fn CleanupDialog.show(edit self, edit app: App, warnings: [Text]) -> Bool {
   proved require @is_for(app.fleet)
   claim result or @is_for(app.fleet)
 
@@ -60,6 +61,7 @@ pub fn CleanupDialog.show(edit self, edit app: App) -> Bool {
 
     if ui.is_pressed(:escape, help: "cancel") { is_done = true }
     ui.key_help()
+    show_warnings(warnings)
   })
 
   is_done

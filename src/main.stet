@@ -29,10 +29,12 @@ const time_to_stop = 5s
 
 const save_delay = 100ms
 const retry_delay = 2s
+const watch_delay = 1s
 
 // Nothing but these touches a file, and each has claims of its own.
 claim never uses files except [
   storage.open,
+  DataFile.compare,
   DataFile.save,
   Rescue.save,
   Rescue.remove,
@@ -61,6 +63,8 @@ type State {
   saved_revision: Int = 0,
   rescue: Rescue,
   failed_save: FailedSave? = none,
+  // Says how the file differs from what this session left there.
+  file_warning: Text? = none,
 }
 
 fn State.is_saved(self) -> Bool { @saved_revision == @screen.app.revision }
@@ -78,6 +82,7 @@ fn State.save(edit self, path: Path) {
   if @is_saved() { return }
   @file.save(path, @screen.app.fleet.value)
   @saved_revision = @screen.app.revision
+  @file_warning = none
 }
 
 // After a failure the session goes on, with a warning that stays until a save succeeds.
@@ -103,17 +108,36 @@ fn State.save_or_rescue(edit self, path: Path) {
   @rescue.remove()
 }
 
+fn State.check_file(edit self, path: Path) {
+  comparison = @file.compare(path) catch e {
+    @file_warning = "The file may have changed, so reopen it. It can't be read: {e}"
+    return
+  }
+
+  @file_warning = match comparison {
+    :unchanged => none
+    :removed => "Someone else has removed the file. Restore it, or reopen it."
+    :changed => "Someone else has changed the file. Quit and reopen it."
+  }
+}
+
+fn State.warnings(self) -> List<Text> {
+  var lines = List<Text>()
+  if @file_warning is some(warning) { lines.push(warning) }
+  if @failed_save is some(failed) { lines.append(failed.lines()) }
+  lines
+}
+
 fn autosave(edit state: State, path: Path) {
   is_retry = state.failed_save?.revision == state.screen.app.revision
   delay = if is_retry { retry_delay } else { save_delay }
   if not state.is_saved() and ui.every("save", delay) { state.save_or_rescue(path) }
-  if state.failed_save is some(failed) { view.warning(failed.lines().join("\n")) }
 }
 
 fn write_export(edit state: State, options: Options) {
   // A new tree is saved first, since a link to its file is only recognized once that exists.
   state.save_or_rescue(options.file.path())
-  state.screen.notify(export_fleet(state.screen.app.fleet.value, options))
+  state.screen.notify(export_fleet(state.screen.app.fleet.value, state.file, options))
 }
 
 // Compares where the two paths lead, even if there's no file there. The links are only followed to
@@ -122,7 +146,7 @@ fn is_same_place(first: Path, second: Path) -> Bool {
   io.is_within(file_details.resolve_link(first), file_details.resolve_link(second))
 }
 
-fn export_fleet(fleet: Fleet, options: Options) -> Notice {
+fn export_fleet(fleet: Fleet, file: DataFile, options: Options) -> Notice {
   claim never uses files except [files.read, io.save]
   claim before io.save(to, bytes, _) {
     (any io.is_same_file(first, second) returned false {
@@ -131,6 +155,14 @@ fn export_fleet(fleet: Fleet, options: Options) -> Notice {
       and (last export.to_csv(exported) returned text
         and identical(exported, fleet)
         and bytes == text.bytes)
+  }
+
+  // Nothing is written while the tree's file holds someone else's changes.
+  claim before io.save(_, _, _) {
+    last DataFile.compare(known, compared) returned comparison
+      and identical(known, file)
+      and compared == options.file.path()
+      and comparison is not :changed
   }
 
   claim (result is :done(_)) == (io.save returned _)
@@ -145,7 +177,12 @@ fn export_fleet(fleet: Fleet, options: Options) -> Notice {
       return :refused("Not exported: that would overwrite the tree.")
     }
 
-    io.save(path, export.to_csv(fleet))
+    text = export.to_csv(fleet)
+    if file.compare(options.file.path()) is :changed {
+      return :refused("Not exported: someone else has changed the file.")
+    }
+
+    io.save(path, text)
   } catch e {
     return :refused("Not exported: {e}")
   }
@@ -157,9 +194,10 @@ fn export_fleet(fleet: Fleet, options: Options) -> Notice {
 fn run_on_screen(edit state: State, options: Options) -> ui.Ending {
   (ending, received) = terminal.full_screen(time_to_stop, screen => with ScreenIo = screen.io() {
     ui.run(edit state, (edit draft, edit provider) => with ui.View = edit provider {
-      view.show(edit draft.screen)
+      view.show(edit draft.screen, draft.warnings())
       if ui.is_pressed(:char('x'), help: "export") { write_export(edit draft, options) }
       autosave(edit draft, options.file.path())
+      if ui.every("watch", watch_delay) { draft.check_file(options.file.path()) }
     })
   })
 

@@ -207,3 +207,13 @@ test "however the two files are named, the export is refused just if they're the
     == if is_missing { none } else { true }
   expect Fs.files.has("data/out.csv") != names.has(export_to)
 }
+
+test "a file that can't be read any more is warned of, and stops the export" {
+  run_as_written()
+  Stdin.after(1s, "apc-1\r")
+  Stdin.after(5s, "x")
+  Stdin.after(6s, "q")
+  expect main_with(2s, () => { Fs.denied = ["office.json"] }) == 0
+  expect Stdout.out.contains("so reopen it") and Stdout.out.contains("Not exported")
+  expect not Fs.files.has("effective-settings.csv")
+}

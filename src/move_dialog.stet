@@ -8,6 +8,7 @@ import ./move { Conflict, only_overrides, prevents }
 import ./picker { Picker }
 import ./previews
 import ./tree { Id, is_moved }
+import ./warning { show_warnings }
 import ./wording { exact_text, headcount, value_text }
 
 type Keeping = kept(EntryPreview) | refused(List<Conflict>)
@@ -76,15 +77,15 @@ fn Plan.new(fleet: Frozen<Fleet>, top: Id, destination: Id) -> Plan {
 }
 
 // Returns true when it's time to close.
-pub fn MoveDialog.show(edit self, edit app: App) -> Bool {
+pub fn MoveDialog.show(edit self, edit app: App, warnings: [Text]) -> Bool {
   proved require @is_for(app.fleet)
   claim result or (is_unchanged(old app, app) and @is_for(app.fleet))
   claim if old @plan is none { is_unchanged(old app, app) }
   claim is_unchanged(old app, app) or ui.is_pressed(key: :char('y')) returned true
 
-  if copy @plan is some(plan) { return @show_plan(edit app, plan.value) }
+  if copy @plan is some(plan) { return @show_plan(edit app, plan.value, warnings) }
 
-  answer = @picker.show("Move {app.selected_name()} into which group?")
+  answer = @picker.show("Move {app.selected_name()} into which group?", warnings)
   if answer is :picked(destination) {
     plan = Plan.new(app.fleet, app.selected, destination) catch problem {
       @picker.problem = problem.message
@@ -99,7 +100,7 @@ pub fn MoveDialog.show(edit self, edit app: App) -> Bool {
   answer is :canceled
 }
 
-fn MoveDialog.show_plan(edit self, edit app: App, plan: Plan) -> Bool {
+fn MoveDialog.show_plan(edit self, edit app: App, plan: Plan, warnings: [Text]) -> Bool {
   proved require identical(plan.adopting.before, app.fleet)
   claim @plan is none or identical(@plan, old @plan)
 
@@ -159,6 +160,7 @@ fn MoveDialog.show_plan(edit self, edit app: App, plan: Plan) -> Bool {
 
     if ui.is_pressed(:escape, help: "back") { @plan = none }
     ui.key_help()
+    show_warnings(warnings)
   })
 
   is_done

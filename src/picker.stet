@@ -2,6 +2,7 @@
 import unicode
 import extra/term_ui as ui
 import ./tree { Id, Tree }
+import ./warning { show_warnings }
 
 type Choice { id: Id, path: Text }
 
@@ -31,7 +32,7 @@ fn Picker.narrow(edit self) {
   @problem.clear()
 }
 
-pub fn Picker.show(edit self, title: Str) -> Answer {
+pub fn Picker.show(edit self, title: Str, warnings: [Text]) -> Answer {
   var answer = Answer.waiting
   ui.dialog("picker", title, width: :percent(80), height: :percent(80), () => {
     is_entered = ui.text_input("query", edit @query, placeholder: "type to search")
@@ -48,6 +49,7 @@ pub fn Picker.show(edit self, title: Str) -> Answer {
     )
     if not @problem.is_empty() { ui.text(@problem, style: ui.theme().error) }
     ui.label("↑↓ choose  Enter accept  Esc cancel", style: ui.theme().muted)
+    show_warnings(warnings)
 
     if is_entered and matches.value.get(@row) is some(choice) { answer = :picked(choice.id) }
     if ui.is_pressed(:escape) { answer = :canceled }

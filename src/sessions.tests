@@ -101,6 +101,7 @@ test "once the file is put back, the work is saved and the rescue file goes" wit
     session = start_unsaved()
     write_office("proxy.berlin")
     expect becomes_true(3s, () => not screen(session).contains("Not saved"))
+    expect not screen(session).contains("reopen")
     expect on_disk().has("new-1") and read_file("office.json.rescue-1") is none
     session.type_text("q")
     expect session.wait_for_exit(5s) == 0

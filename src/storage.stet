@@ -12,7 +12,7 @@ pub type DataFile {
 }
 
 // Says that this session opened the file with these contents, or wrote them, or may have.
-spec fn DataFile.is_own(self, bytes: List<u8>?) -> Bool {
+fn DataFile.is_own(self, bytes: List<u8>?) -> Bool {
   bytes == @known.bytes or (@attempt is some(tried) and bytes == tried.bytes)
 }
 
@@ -36,6 +36,22 @@ pub fn open(path: Path) -> (DataFile, Fleet) {
   }
 
   (DataFile { known: Frozen.of(snapshot) }, fleet)
+}
+
+pub type Comparison = unchanged | removed | changed
+
+// Goes by the bytes, since another program's write may keep the file's size and time.
+pub fn DataFile.compare(self, path: Path) -> Comparison {
+  claim never uses files except [file_changes.snapshot]
+  claim if succeeds {
+    last file_changes.snapshot(read) returned found
+      and read == path
+      and (result is :unchanged) == @is_own(found.bytes)
+      and (result is not :removed or found.bytes is none)
+  }
+
+  bytes = file_changes.snapshot(path).bytes
+  if @is_own(bytes) { :unchanged } else if bytes is none { :removed } else { :changed }
 }
 
 // Replaces the whole file in one step. If someone else has changed it, this fails with :changed.

@@ -9,6 +9,7 @@ import ./move_dialog { MoveDialog }
 import ./picker { Picker }
 import ./previews
 import ./tree { Id, Problem, root }
+import ./warning { show_warnings }
 import ./wording { exact_text, explanation, place_text, source_text, value_text }
 
 type Dialog =
@@ -44,7 +45,7 @@ const setting_columns = [
 ]
 
 // This runs again after every key, so it changes the state only inside a handler.
-pub fn show(edit screen: Screen) {
+pub fn show(edit screen: Screen, warnings: [Text] = []) {
   // While a move or a cleanup is open, nothing changes until it's accepted.
   claim if old screen.dialog is some(:move(_) | :cleanup(_)) {
     is_unchanged(old screen.app, screen.app) or ui.is_pressed(key: :char('y')) returned true
@@ -69,7 +70,10 @@ pub fn show(edit screen: Screen) {
   prove is_current(screen.dialog, screen.app.fleet)  // as above
   status_line(screen.app)
   ui.key_help()
-  if edit screen.dialog is some(dialog) and show_dialog(edit screen.app, edit dialog) {
+
+  // These dialogs would cover the warnings, so they show them instead.
+  if screen.dialog is not some(:find(_) | :move(_) | :cleanup(_)) { show_warnings(warnings) }
+  if edit screen.dialog is some(dialog) and show_dialog(edit screen.app, edit dialog, warnings) {
     screen.dialog = none
   }
 }
@@ -100,7 +104,7 @@ fn command_keys(edit screen: Screen) {
 }
 
 // Returns true when it's time to close the dialog.
-fn show_dialog(edit app: App, edit dialog: Dialog) -> Bool {
+fn show_dialog(edit app: App, edit dialog: Dialog, warnings: [Text]) -> Bool {
   proved require is_current(dialog, app.fleet)
   claim result or is_current(dialog, app.fleet)
   claim if old dialog is :move(_) | :cleanup(_) {
@@ -111,19 +115,17 @@ fn show_dialog(edit app: App, edit dialog: Dialog) -> Bool {
     :name(form) => forms.name_dialog(edit app, edit form)
     :setting(form) => forms.setting_dialog(edit app, edit form)
     :removal => forms.removal_dialog(edit app)
-    :find(picker) => find_dialog(edit app, edit picker)
-    :move(move) => move.show(edit app)
-    :cleanup(cleanup) => cleanup.show(edit app)
+    :find(picker) => find_dialog(edit app, edit picker, warnings)
+    :move(move) => move.show(edit app, warnings)
+    :cleanup(cleanup) => cleanup.show(edit app, warnings)
   }
 }
 
-fn find_dialog(edit app: App, edit picker: Picker) -> Bool {
-  answer = picker.show("Find a group or a computer")
+fn find_dialog(edit app: App, edit picker: Picker, warnings: [Text]) -> Bool {
+  answer = picker.show("Find a group or a computer", warnings)
   if answer is :picked(id) { app.select(id) }
   answer is not :waiting
 }
-
-pub fn warning(message: Str) { ui.text(message, style: Style { color: :red, bold: true }) }
 
 fn status_line(app: App) {
   match app.notice {

@@ -1,7 +1,7 @@
 // Types into the built program, PROGRAM, on a terminal of its own. It cleans up a fleet of 2,000
 // computers and moves a branch, and checks that the export has the same values afterward. Then it
-// changes the file, and checks that the work is rescued. The file isn't in the working folder, so
-// this also tries the limits in package.stet.
+// changes the file, and checks that that's noticed and that the work is rescued. The file isn't in
+// the working folder, so this also tries the limits in package.stet.
 import csv
 import exec
 import io
@@ -96,6 +96,8 @@ fn main() {
   // The export has just saved the tree.
   saved = io.read_text("data/office.json")
   io.save("data/office.json", large_fleet())
+  press(terminal, edit screen, "", "Someone else has changed")
+  press(terminal, edit screen, "x", "Not exported")
   press(terminal, edit screen, "anew-1\r", "Your work is in data/office.json.rescue-1")
   if not io.read_text("data/office.json.rescue-1").contains("new-1") { panic("it wasn't rescued") }
   io.save("data/office.json", saved)
