@@ -49,8 +49,9 @@ value does. The source of a value is at or above the computer, and really holds 
 computer holds a lock. Which names are valid, and which count as the same, is only tested.
 
 **Cleanup** changes no computer's values, no lock, no value that a lock overrules, and nothing about
-the tree's shape or names. It gives no computer a new override. That it lifts what it can is only
-tested.
+the tree's shape or names. It gives no computer a new override. A group that had its own value ends
+with that value, held or inherited. That it lifts what it can is only tested. So is that a second
+cleanup finds nothing, which is what protects a group that has come to inherit its value.
 
 **Moves.**
 - A move puts the branch in the chosen group, and everything else stays in its own. Nothing is lost

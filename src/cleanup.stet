@@ -1,14 +1,15 @@
 // Cleanup, which says the same with fewer entries. It's made of two steps, each of which keeps
-// every computer's values: giving a group a value that no computer inherits yet, and dropping an
-// entry that repeats what it would inherit. Locks, and the values that they overrule, are left
-// alone.
+// every computer's values, and those of the groups that had their own: giving a group a value that
+// no computer inherits yet, and dropping an entry that repeats what it would inherit. Locks, and
+// the values that they overrule, are left alone.
 part proofs/cleanup
 
 import ./fleet { Entry, Fleet, locks, resolved, same_entries_except }
 import ./tree { Id }
 
 // Says that the tree, every computer's values, every lock and every value that a lock overrules are
-// the same, and that no computer has a new override.
+// the same, as is the value of each group that had its own, and that no computer has a new
+// override.
 pub spec fn is_equivalent(before: Fleet, after: Fleet) -> Bool {
   identical(after.tree, before.tree)
     and every id: Id, setting: Text { is_equivalent_at(before, after, id, setting) }
@@ -21,34 +22,54 @@ pub spec fn is_equivalent_at(before: Fleet, after: Fleet, id: Id, setting: Str) 
   has_same_entry = after.entry(id, setting) == before.entry(id, setting)
   now.is_locked == was.is_locked
     and (not has_lock or has_same_entry)
+    and (before.entry(id, setting) is none or now.value == was.value)
     and (not before.tree.is_computer(id)
       or (now.value == was.value and (has_same_entry or after.entry(id, setting) is none)))
 }
 
+// The fleet that a cleanup started from, and the branch of each of its groups.
+type Start { fleet: Fleet, branches: Map<Id, List<Id>> }
+  claim every group, branch in @branches {
+    every id: Id {
+      if @fleet.tree.has(id) and @fleet.tree.covers(group, id) { branch.has(id) }
+    }
+  }
+
+fn Start.new(fleet: Fleet) -> Start {
+  claim identical(result.fleet, fleet)
+
+  groups = fleet.tree.nodes.keys().filter(id => not fleet.tree.is_computer(id))
+  Start { fleet, branches: Map.of(groups, group => (group, fleet.tree.branch(group).keys())) }
+}
+
 pub fn cleaned(fleet: Fleet) -> Fleet {
   claim is_equivalent(fleet, result)
+
+  start = Start.new(fleet)
 
   // Dropping a group's entry can show that the values below it repeat others, so this goes on until
   // a round finds nothing.
   var tidy = copy fleet
   loop {
     count = tidy.entry_count()
-    lift_all(edit tidy)
-    for setting in tidy.settings() { drop_repeats(edit tidy, tidy.tree.nodes.keys(), setting) }
+    lift_all(start, edit tidy)
+    for setting in tidy.settings() {
+      drop_repeats(start, edit tidy, tidy.tree.nodes.keys(), setting)
+    }
 
     if tidy.entry_count() == count { return tidy }
   }
 }
 
 // Takes the members of a group before the group, so that a value can rise by several levels.
-fn lift_all(edit fleet: Fleet) {
-  claim is_equivalent(old fleet, fleet)
+fn lift_all(start: Start, edit fleet: Fleet) {
+  proved require is_equivalent(start.fleet, fleet)
+  claim is_equivalent(start.fleet, fleet)
 
   settings = fleet.settings()
   for group in reverse fleet.tree.outline() {
     if fleet.tree.is_computer(group) { continue }
-    branch = fleet.tree.branch(group).keys()
-    for setting in settings { lift(edit fleet, group, branch, setting) }
+    for setting in settings { lift(start, edit fleet, group, setting) }
   }
 }
 
@@ -73,34 +94,47 @@ fn is_following(fleet: Fleet, id: Id, group: Id, setting: Str) -> Bool {
 }
 
 // Moves the value that's most repeated below `group` into it, unless a computer would notice.
-fn lift(edit fleet: Fleet, group: Id, branch: [Id], setting: Str) {
-  proved require not fleet.tree.is_computer(group)
-  proved require every id: Id {
-    if fleet.tree.has(id) and fleet.tree.covers(group, id) { branch.has(id) }
-  }
-
-  claim is_equivalent(old fleet, fleet)
+fn lift(start: Start, edit fleet: Fleet, group: Id, setting: Str) {
+  proved require is_equivalent(start.fleet, fleet) and not fleet.tree.is_computer(group)
+  claim is_equivalent(start.fleet, fleet)
 
   if fleet.effective(group, setting).is_locked { return }
+  branch = start.branches[group]
   if branch.any(id => fleet.tree.is_computer(id) and is_following(fleet, id, group, setting)) {
     return
   }
 
-  (entry, holders) = most_repeated(fleet, group, branch, setting) else return
+  // A group that started with its own value has to keep it, even if it's inherited by now.
+  is_fixed = branch.any(
+    id => start.fleet.entry(id, setting) is not none and is_following(fleet, id, group, setting)
+  )
+
+  (entry, holders) = most_repeated(start, fleet, group, setting, is_fixed) else return
 
   fleet.put(group, setting, Entry { value: entry.value })
-  prove every id: Id, name: Text { is_equivalent_at(old fleet, fleet, id, name) } by {
+  prove every id: Id, name: Text { is_equivalent_at(start.fleet, fleet, id, name) } by {
     lift_reaches_only_followers(old fleet, fleet, group, setting, id, name)
+    prove is_equivalent_at(start.fleet, old fleet, id, name)
+    prove if start.fleet.entry(id, name) is not none { start.fleet.tree.has(id) }
+    prove if name == setting
+        and follows(old fleet, id, group, setting)
+        and start.fleet.tree.has(id) {
+      branch.has(id)
+        and not fleet.tree.is_computer(id)
+        and (is_fixed or start.fleet.entry(id, name) is none)
+    }
+
+    prove not is_fixed
+      or resolved(fleet, group, setting).value == resolved(old fleet, group, setting).value
   }
 
-  drop_repeats(edit fleet, holders, setting)
+  drop_repeats(start, edit fleet, holders, setting)
 }
 
-// Looks at the unlocked entries that directly override `group`, and returns the commonest with the
-// ids that have it, if there are two or more. A tie goes to the value that the group has now.
-fn most_repeated(fleet: Fleet, group: Id, branch: [Id], setting: Str) -> (Entry, List<Id>)? {
+// Returns the unlocked entries that directly override `group`, each with the ids that have it.
+fn overrides(start: Start, fleet: Fleet, group: Id, setting: Str) -> Map<Entry, List<Id>> {
   var holders = Map<Entry, List<Id>>()
-  for id in branch {
+  for id in start.branches[group] {
     entry = fleet.entry(id, setting) else continue
     parent = fleet.tree.parent(id) else continue
     if not entry.is_locked and is_following(fleet, parent, group, setting) {
@@ -108,27 +142,91 @@ fn most_repeated(fleet: Fleet, group: Id, branch: [Id], setting: Str) -> (Entry,
     }
   }
 
+  holders
+}
+
+// Returns the override that most ids could drop if `group` had it, with those ids, if there are two
+// or more. A tie goes to the value that the group has now, and if that's fixed, no other counts.
+fn most_repeated(
+  start: Start,
+  fleet: Fleet,
+  group: Id,
+  setting: Str,
+  is_fixed: Bool,
+) -> (Entry, List<Id>)? {
+  claim if is_fixed and result is some((entry, _)) {
+    entry.value == resolved(fleet, group, setting).value
+  }
+
   current = fleet.effective(group, setting).value
-  repeated = holders.into_list().filter(((_, ids)) => ids.size >= 2)
+  droppable = overrides(start, fleet, group, setting)
+    .map((entry, ids) => (entry, ids.filter(id => not is_shield(start, fleet, id, setting, group))))
+  repeated =
+    droppable.filter(((entry, ids)) => ids.size >= 2 and (entry.value == current or not is_fixed))
   repeated.max_by(((entry, ids)) => (ids.size, entry.value == current))
 }
 
-// Drops each of these ids' entries that only repeats the value that it would inherit.
-fn drop_repeats(edit fleet: Fleet, ids: [Id], setting: Str) {
-  claim is_equivalent(old fleet, fleet)
+// Says that without `holder`'s entry, another value could be lifted into it, or into a group that
+// it would inherit through. The next cleanup couldn't tell that it once had its own, so the entry
+// has to stay. `source` is a group above it that's about to get the same value.
+fn is_shield(start: Start, fleet: Fleet, holder: Id, setting: Str, source: Id? = none) -> Bool {
+  own = fleet.entry(holder, setting) else return false
+  if fleet.tree.is_computer(holder) or will_be_inherited(start, fleet, holder, setting, own) {
+    return false
+  }
 
-  for id in ids { drop_if_repeat(edit fleet, id, setting) }
+  // The highest group that's open to a lift would see every override that a lower one would.
+  var top = holder
+  while fleet.tree.parent(top) is some(parent)
+      and parent != source
+      and fleet.entry(parent, setting) is none
+      and not will_be_inherited(start, fleet, parent, setting, own) {
+    top = parent
+  }
+
+  var exposed = overrides(start, fleet, holder, setting)
+  if top != holder {
+    for entry, ids in overrides(start, fleet, top, setting) {
+      exposed.get_or_insert(entry, []).extend(ids)
+    }
+  }
+
+  exposed.any((entry, ids) => ids.size >= 2 and entry != own)
 }
 
-fn drop_if_repeat(edit fleet: Fleet, holder: Id, setting: Str) {
-  claim is_equivalent(old fleet, fleet)
+// Says that a computer will inherit from `group` once the repeats of `entry` below it are dropped.
+// That happens before the round ends, and nothing can be lifted into the group afterward.
+fn will_be_inherited(start: Start, fleet: Fleet, group: Id, setting: Str, entry: Entry) -> Bool {
+  start.branches[group].any(member => {
+    if not fleet.tree.is_computer(member) { return false }
+    var id = member
+    while id != group and (fleet.entry(id, setting) else entry) == entry {
+      id = fleet.tree.parent(id) else panic("it's below the group")
+    }
+
+    id == group
+  })
+}
+
+// Drops each of these ids' entries that only repeats the value that it would inherit.
+fn drop_repeats(start: Start, edit fleet: Fleet, ids: [Id], setting: Str) {
+  proved require is_equivalent(start.fleet, fleet)
+  claim is_equivalent(start.fleet, fleet)
+
+  for id in ids { drop_if_repeat(start, edit fleet, id, setting) }
+}
+
+fn drop_if_repeat(start: Start, edit fleet: Fleet, holder: Id, setting: Str) {
+  proved require is_equivalent(start.fleet, fleet)
+  claim is_equivalent(start.fleet, fleet)
 
   own = fleet.entry(holder, setting) else return
   above = fleet.inherited(holder, setting)
   if own.is_locked or above.is_locked or own.value != above.value { return }
+  if is_shield(start, fleet, holder, setting) { return }
 
   fleet.clear(holder, setting)
-  prove every id: Id, name: Text { is_equivalent_at(old fleet, fleet, id, name) } by {
+  prove every id: Id, name: Text { is_equivalent_at(start.fleet, fleet, id, name) } by {
     drop_changes_no_value(old fleet, fleet, holder, setting, id, name)
   }
 }

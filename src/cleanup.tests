@@ -1,4 +1,4 @@
-import ./helpers { Setting, Sprout, describe, fleet_of, grow, lineage, model_value }
+import ./helpers { Setting, Sprout, Value, describe, fleet_of, grow, lineage, model_value }
 
 fn clean(lines: [Text]) -> List<Text> { describe(cleaned(fleet_of(lines))) }
 
@@ -35,9 +35,49 @@ test "an override that repeats what it inherits is dropped" {
   expect is_left_alone([". dns=a", "A dns=b", "A/pc-1 dns=a", "A/pc-2"])
 }
 
-test "dropping a value that nothing uses lets the ones below it rise" {
-  expect clean([". dns=a", "A dns=a", "A/pc-1 dns=b", "pc-2 dns=c", "B dns=a", "B/pc-3 dns=b"])[0]
-    == ". dns=b"
+test "a value that nothing uses is only dropped while the ones below it can't rise" {
+  expect clean([". dns=a", "A dns=a", "A/pc-1 dns=b", "pc-2 dns=c", "B dns=a", "B/pc-3 dns=b"])
+    == [". dns=a", "A", "A/pc-1 dns=b", "B", "B/pc-3 dns=b", "pc-2 dns=c"]
+}
+
+test "a group's default stays, even if it's not set and every computer is an exception" {
+  lines: List<Text> = [
+    ". usb={each("blocked", "-")}",
+    "Empty",
+    "pc1 usb=allowed",
+    "pc2 usb=allowed",
+  ]
+  expect is_left_alone(lines)
+}
+
+test "a computer that repeats the default loses just that override" {
+  expect clean([". usb=blocked", "Empty", "pc1 usb=allowed", "pc2 usb=allowed", "pc3 usb=blocked"])
+    == [". usb=blocked", "Empty", "pc1 usb=allowed", "pc2 usb=allowed", "pc3"]
+}
+
+test "a value is lifted into a group below a default, unless that has its own" {
+  members: List<Text> = ["Team/pc1 usb=allowed", "Team/pc2 usb=allowed"]
+  expect clean(members + [". usb=blocked"])
+    == [". usb=blocked", "Team usb=allowed", "Team/pc1", "Team/pc2"]
+  expect is_left_alone(members + [". usb=blocked", "Team usb=blocked"])
+}
+
+test "groups' own values are lifted, if they'll still inherit them" {
+  expect clean(["East language=de", "East/pc1", "West language=de", "West/pc2"])
+    == [". language=de", "East", "East/pc1", "West", "West/pc2"]
+
+  // East would have to keep its entry, so lifting would save nothing.
+  expect is_left_alone(["East os=a", "East/pc1 os=b", "East/pc2 os=b", "West os=a", "West/pc3"])
+}
+
+test "a group's value is lifted if a computer that repeats it will inherit it" {
+  expect clean([
+    "Site/Lab os=a", "Site/Lab/pc1 os=a", "Site/Lab/pc2 os=b", "Site/pc3 os=b", "pc4 os=a",
+  ]) == [". os=a", "Site", "Site/Lab", "Site/Lab/pc1", "Site/Lab/pc2 os=b", "Site/pc3 os=b", "pc4"]
+}
+
+test "a group keeps its entry if a value could be lifted into one that it would inherit through" {
+  expect is_left_alone([". os=a", "Site/Lab os=a", "Site/Lab/pc1 os=b", "Site/pc2 os=b"])
 }
 
 test "locks, and the values that they overrule, are left alone" {
@@ -70,4 +110,45 @@ test "cleanup only changes a fleet to shorten it, and leaves nothing for a secon
   after = cleaned(before)
   expect after.entry_count() < before.entry_count() or describe(after) == describe(before)
   expect describe(cleaned(after)) == describe(after)
+}
+
+// A small tree with one setting, in which defaults and exceptions often meet.
+data Member { pick: u8, is_group: Bool, value: Value? }
+
+fn crowded(members: [Member]) -> Fleet {
+  var groups: List<Text> = ["."], lines = List<Text>()
+  for at, member in members {
+    parent = groups[Int(member.pick) % groups.size]
+    path: Text = if at == 0 {
+      "."
+    } else {
+      "{parent}/{if member.is_group { "g" } else { "pc" }}{at}"
+    }
+
+    if at > 0 and member.is_group { groups.push(path) }
+    lines.push(match member.value {
+      none => path
+      some(:unset) => "{path} usb=-"
+      some(value) => "{path} usb={value.name}"
+    })
+  }
+
+  fleet_of(lines)
+}
+
+test "a group that had its own value keeps it, and a second cleanup finds nothing" (
+  trees: [[Member; 10]; 20],
+) {
+  for members in trees {
+    before = crowded(members)
+    after = cleaned(before)
+    for id in before.tree.outline() {
+      if before.entry(id, "usb") is not none {
+        expect model_value(after, id, "usb") == model_value(before, id, "usb")
+      }
+    }
+
+    expect after.entry_count() < before.entry_count() or describe(after) == describe(before)
+    expect describe(cleaned(after)) == describe(after)
+  }
 }

@@ -178,6 +178,10 @@ fn User.clean_up(edit self, model: Model) -> Model? {
     )
   }
 
+  for path, own in model {
+    expect own.all((name, _) => value_at(cleaned, path, name) == value_at(model, path, name))
+  }
+
   cleaned
 }
 

@@ -12,7 +12,10 @@ proof fn lift_reaches_only_followers(
   require identical(after.tree, before.tree) and same_entries_except(after, before, group, setting)
   require not resolved(before, group, setting).is_locked and not locks(after, group, setting)
   claim if name == setting and follows(before, id, group, setting) {
-    not resolved(before, id, name).is_locked and not resolved(after, id, name).is_locked
+    not resolved(before, id, name).is_locked
+      and not resolved(after, id, name).is_locked
+      and resolved(before, id, name).value == resolved(before, group, name).value
+      and resolved(after, id, name).value == resolved(after, group, name).value
   } else {
     resolved(after, id, name) == resolved(before, id, name)
   }
