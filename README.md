@@ -34,7 +34,9 @@ The number beside a name counts its own values, and is yellow if one of them is 
 
 `x` writes every computer's settings with their sources to effective-settings.csv in the working
 folder, or to the file that `--export-to` names, and replaces what was there. It's meant for a
-spreadsheet, so text that could run as a formula gets a ' before it, even inside a value.
+spreadsheet, so text that could run as a formula gets a ' before it, even inside a value, and
+the notice says if any did. For a script, start the program with `--exact`, which leaves out those
+marks and the byte-order mark.
 
 The tree's file is JSON that lists each group and computer by its path, so a script can write it
 from an inventory. See examples/office.json. A value is text, or null for "not set".

@@ -35,8 +35,8 @@ pub spec fn is_row_of(row: [Text], fleet: Fleet, id: Id) -> Bool {
   reports_nothing(row, fleet, id) or (row.size == 6 and reports(row, fleet, id, row[1]))
 }
 
-// The writer marks any cell that a spreadsheet would run as a formula.
-pub fn to_csv(fleet: Fleet) -> Text {
+// Unless it's exact, the writer marks any text that a spreadsheet would run as a formula.
+pub fn to_csv(fleet: Fleet, is_exact: Bool = false) -> Text {
   // Every row is true.
   claim before csv.Writer.write_row(_, row) {
     row == header or any id: Id { fleet.tree.is_computer(id) and is_row_of(row, fleet, id) }
@@ -58,9 +58,12 @@ pub fn to_csv(fleet: Fleet) -> Text {
   // What's returned is the writer's text, with all of those rows in it.
   claim before csv.Writer.write_row(_, _) { not csv.Writer.take_text called }
   claim csv.Writer.take_text.calls.size == 1
-  claim last csv.Writer.take_text returned text and result == byte_order_mark + text
+  claim last csv.Writer.take_text returned text
+    and result == if is_exact { text } else { byte_order_mark + text }
 
-  var writer = csv.Writer.for_people(',')
+  claim before csv.Writer.write_row(used, _) { used.escapes_formulas() != is_exact }
+
+  var writer = if is_exact { csv.Writer.for_programs(',') } else { csv.Writer.for_people(',') }
   writer.write_row(header)
   settings = fleet.settings()
   ids = fleet.tree.outline()
@@ -82,7 +85,13 @@ pub fn to_csv(fleet: Fleet) -> Text {
     if fleet.tree.is_computer(id) { write_rows(edit writer, rows_of(fleet, id, settings)) }
   }
 
-  byte_order_mark + writer.take_text()
+  text = writer.take_text()
+  if is_exact { text } else { byte_order_mark + text }
+}
+
+// Says that `text`, which is an export of the fleet, has a ' that isn't part of a name or a value.
+pub fn has_marks(text: Str, fleet: Fleet) -> Bool {
+  text.has('\'') and text.count("'") > to_csv(fleet, is_exact: true).count("'")
 }
 
 fn write_rows(edit writer: csv.Writer, rows: [List<Text>]) {

@@ -58,10 +58,27 @@ fn model_rows(fleet: Fleet, computer: Id) -> List<List<Text>> {
 test "the export agrees with the model, in every row and column" (sprouts: List<Sprout>) {
   fleet = grow(sprouts)
   computers = fleet.tree.outline().filter(id => fleet.tree.nodes[id].kind is :computer)
-  expect csv.rows(to_csv(fleet), ',')[1..] == computers.flat_map(id => model_rows(fleet, id))
+  expect csv.rows(to_csv(fleet, is_exact: each(false, true)), ',')[1..]
+    == computers.flat_map(id => model_rows(fleet, id))
 }
 
 test "the export is marked as UTF-8, so that Excel doesn't garble a name" {
   text = to_csv(fleet_of(["München/pc-1"]))
   expect text.starts_with("\u{feff}computer,") and csv.rows(text, ',')[1][0] == "Acme/München/pc-1"
+}
+
+test "an exact export gives back any name, setting and value, and others say if they don't" (
+  name: Text,
+  setting: Text,
+  value: Text,
+) {
+  var fleet = fleet_of([])
+  computer = fleet.add(root, name, :computer) catch _ { fleet.add(root, "pc-1", :computer) }
+  text: Text = each("", "'", "=", "it's,-") + value
+  fleet.put(computer, setting, Entry { value: text })
+  path = model_path(fleet, computer)
+  rows: List<List<Text>> = [header, [path, setting, text, "yes", path, "no"]]
+  exact = to_csv(fleet, is_exact: true)
+  expect exact.starts_with("computer,") and csv.rows(exact, ',') == rows
+  expect has_marks(to_csv(fleet), fleet) == (csv.rows(to_csv(fleet), ',') != rows)
 }

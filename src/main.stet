@@ -20,6 +20,7 @@ import ./view
 data Options {
   file: cli.File,
   export_to: cli.File?,  // where x writes the export, in place of effective-settings.csv
+  exact: Bool,           // export exact text for scripts, with no marks for spreadsheets
 }
 
 Options is cli.Cli { file as "FILE", export_to as "--export-to CSV" }
@@ -152,8 +153,9 @@ fn export_fleet(fleet: Fleet, file: DataFile, options: Options) -> Notice {
     (any io.is_same_file(first, second) returned false {
       first == to and second == options.file.path()
     })
-      and (last export.to_csv(exported) returned text
+      and (last export.to_csv(exported, is_exact) returned text
         and identical(exported, fleet)
+        and is_exact == options.exact
         and bytes == text.bytes)
   }
 
@@ -172,12 +174,12 @@ fn export_fleet(fleet: Fleet, file: DataFile, options: Options) -> Notice {
   }
 
   path: Path = options.export_to?.path() else "effective-settings.csv"
+  text = export.to_csv(fleet, options.exact)
   {
     if io.is_same_file(path, options.file.path()) or is_same_place(path, options.file.path()) {
       return :refused("Not exported: that would overwrite the tree.")
     }
 
-    text = export.to_csv(fleet)
     if file.compare(options.file.path()) is :changed {
       return :refused("Not exported: someone else has changed the file.")
     }
@@ -187,7 +189,9 @@ fn export_fleet(fleet: Fleet, file: DataFile, options: Options) -> Notice {
     return :refused("Not exported: {e}")
   }
 
-  :done("Exported every computer's settings to {path.display()}.")
+  exported = "Exported every computer's settings to {path.display()}."
+  if options.exact or not export.has_marks(text, fleet) { return :done(exported) }
+  :done("{exported}\nText that looks like a formula was marked with '. To avoid that, use --exact.")
 }
 
 // Takes over the terminal, runs the view until it ends, and then puts the terminal back.

@@ -1,4 +1,5 @@
 // These tests run the real main on a fake terminal. Time is simulated, so waiting takes no time.
+import csv
 import file_details
 import sockets { FakeSignals }
 import system { FakeDisk, FakeEnv, FakeLog, FakeStdin, FakeStdout }
@@ -216,4 +217,26 @@ test "a file that can't be read any more is warned of, and stops the export" {
   expect main_with(2s, () => { Fs.denied = ["office.json"] }) == 0
   expect Stdout.out.contains("so reopen it") and Stdout.out.contains("Not exported")
   expect not Fs.files.has("effective-settings.csv")
+}
+
+test "the notice names --exact if text was marked, and with that option nothing is" {
+  run_as_written()
+  is_exact = each(false, true)
+  if is_exact { Env.arguments = ["office.json", "--exact"] }
+  Stdin.after(1s, "apc-1\rsciphers\rALL,-SSLv2\rszone\r+01:00\rx")
+  Stdin.after(2s, "q")
+  expect main() == 0 and Stdout.out.contains("Exported")
+
+  text = io.read_text("effective-settings.csv")
+  values = csv.rows(text, ',')[1..].map(row => row[2])
+  expect values == if is_exact { ["ALL,-SSLv2", "+01:00"] } else { ["ALL,'-SSLv2", "'+01:00"] }
+  expect Fs.files["effective-settings.csv"].starts_with("computer,") == is_exact
+  expect Stdout.out.contains("marked") != is_exact and Stdout.out.contains("--exact") != is_exact
+}
+
+test "the notice doesn't speak of marks if there are none" {
+  run_as_written()
+  Stdin.after(1s, "apc-1\rsowner\rO'Brien\rx")
+  Stdin.after(2s, "q")
+  expect main() == 0 and Stdout.out.contains("Exported") and not Stdout.out.contains("--exact")
 }
