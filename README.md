@@ -39,7 +39,8 @@ the notice says if any did. For a script, start the program with `--exact`, whic
 marks and the byte-order mark.
 
 The tree's file is JSON that lists each group and computer by its path, so a script can write it
-from an inventory. See examples/office.json. A value is text, or null for "not set".
+from an inventory. See examples/office.json. A value is text, or null for "not set". A file is
+refused if it has an empty setting name, or spells one in two ways, such as `Proxy` and `proxy`.
 
 ## What's proved
 The proofs are about calls that return. They don't rule out a panic, or show that cleanup ends.

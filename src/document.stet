@@ -1,8 +1,10 @@
 // The JSON that a fleet is saved as. It lists everything by path, so that it compares well between
 // versions and a script can write it from an inventory.
 import json { Json }
+import unicode
 import ./fleet { Entry, Fleet }
 import ./tree { Id, Kind, Problem, root }
+import ./wording { exact_text }
 
 data Document { nodes: List<SavedNode> }
 
@@ -76,8 +78,53 @@ fn saved_node(fleet: Fleet, id: Id) -> SavedNode {
 }
 
 pub fn decode(bytes: [u8]) -> Fleet {
+  claim if succeeds { has_clear_settings(result) }
+
   document = json.decode_saved<Document>(bytes) catch e { fail Invalid { reason: "{e}" } }
-  from_document(document)
+  fleet = from_document(document)
+  check_settings(fleet)
+  fleet
+}
+
+// Spellings that differ only in case have the same key. The brackets keep a space at either end.
+fn spelling_key(setting: Str) -> Text { unicode.name_key("[{setting}]") }
+
+// Says that every setting has a name, and is spelled the same way wherever it's used.
+spec fn has_clear_settings(fleet: Fleet) -> Bool {
+  every id: Id, setting: Text, other_id: Id, other: Text {
+    if fleet.entry(id, setting) is not none and fleet.entry(other_id, other) is not none {
+      not setting.is_empty() and (setting == other or spelling_key(setting) != spelling_key(other))
+    }
+  }
+}
+
+fn check_settings(fleet: Fleet) {
+  claim if succeeds { has_clear_settings(fleet) }
+
+  var spellings = Map<Text, Text>()
+  settings = fleet.settings()
+  for at, setting in settings {
+    invariant every done in settings[..at] {
+      not done.is_empty() and spellings.get(spelling_key(done)) == done
+    }
+
+    if setting.is_empty() {
+      fail Invalid { reason: "{first_use(fleet, setting)}: A setting needs a name." }
+    }
+
+    key = spelling_key(setting)
+    if spellings.get(key) is some(other) {
+      uses = [other, setting].map(name => "{exact_text(name)} in {first_use(fleet, name)}")
+      fail Invalid { reason: "One setting is spelled in two ways: {uses.join(", and ")}" }
+    }
+
+    spellings[key] = setting
+  }
+}
+
+fn first_use(fleet: Fleet, setting: Str) -> Text {
+  id = fleet.tree.outline().first_where(id => fleet.entry(id, setting) is not none)
+  fleet.tree.path(id else panic("the setting is in use"))
 }
 
 // The nodes may be in any order.

@@ -21,10 +21,14 @@ test "what's saved reads back" (sprouts: List<Sprout>) {
   expect describe(decode(encode(fleet))) == describe(fleet)
 }
 
-test "any setting and value read back" (setting: Text, entry: Entry) {
+test "any value reads back, under any setting that has a name" (setting: Text, entry: Entry) {
   var fleet = fleet_of([])
   fleet.put(root, setting, entry)
-  expect decode(encode(fleet)).entry(root, setting) == entry
+  if setting.is_empty() {
+    expect decode(encode(fleet)) fails Invalid { reason: "Acme: A setting needs a name." }
+  } else {
+    expect decode(encode(fleet)).entry(root, setting) == entry
+  }
 }
 
 test "any names that are accepted read back" (names: (Text, Text, Text)) {
@@ -56,6 +60,35 @@ test "settings that could be read in two ways, or would be dropped, are refused"
   expect refusal(`{"path":"A","kind":"group","settings":{"vpn":"on","vpn":"off"}}`)
     .contains("appears twice")
   expect refusal(`{"path":"A","kind":"group","lock":{"vpn":"on"}}`).contains("isn't known")
+}
+
+fn node_with(path: Str, field: Str, setting: Str) -> Text {
+  "\{\"path\":\"{path}\",\"kind\":\"group\",\"{field}\":\{\"{setting}\":null}}"
+}
+
+test "a setting that's spelled in two ways is refused, wherever they are" {
+  (first, second) = each(("Proxy", "proxy"), ("BÜRO", "büro"), ("Bu\u{308}ro", "büro"))
+  (first_path, second_path) = each(("A/B", "A/C"), ("A/C", "A/B"))
+  nodes = [
+    top,
+    node_with(first_path, each("settings", "locks"), first),
+    node_with(second_path, each("settings", "locks"), second),
+  ]
+  expect refusal(nodes.join(","))
+    == "One setting is spelled in two ways: {first} in {first_path}, and {second} in {second_path}"
+  expect refusal(`{"path":"A","kind":"group","settings":{"vpn":"on"},"locks":{"VPN":"off"}}`)
+    == "One setting is spelled in two ways: VPN in A, and vpn in A"
+}
+
+test "names that differ by more than case are still two settings" {
+  other = each("proxy2", "próxy", "proxy ")
+  expect refusal("{node_with("A", "locks", "proxy")},{node_with("A/B", "settings", other)}")
+    == "accepted"
+}
+
+test "an empty setting name is refused, with its path" {
+  expect refusal("{top},{node_with("A/B", each("settings", "locks"), "")}")
+    == "A/B: A setting needs a name."
 }
 
 test "damaged input never panics" (bytes: List<u8>) {

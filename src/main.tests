@@ -240,3 +240,12 @@ test "the notice doesn't speak of marks if there are none" {
   Stdin.after(2s, "q")
   expect main() == 0 and Stdout.out.contains("Exported") and not Stdout.out.contains("--exact")
 }
+
+test "a file in which Proxy would slip past a lock on proxy is refused and left alone" {
+  run_as_written()
+  text = `{"nodes":[{"path":"A","kind":"group","locks":{"proxy":"a"}},`
+    + `{"path":"A/pc","kind":"computer","settings":{"Proxy":"b"}}]}`
+  io.save("office.json", text)
+  expect main() == 1 and Fs.files["office.json"] == text
+  expect Log.lines.any(line => line.ends_with("Proxy in A/pc, and proxy in A"))
+}

@@ -99,6 +99,13 @@ test "s sets a value, under the setting's usual spelling" {
   expect after_typing("s \ra\r").shows("A setting needs a name.")
 }
 
+test "whatever settings are typed, the file that's saved can be opened" (choices: [u8; 4]) {
+  names = ["vpn", "VPN", " Vpn ", "Büro", "BU\u{308}RO", "straße", "STRASSE", "οδός", "ΟΔΌΣ", " "]
+  keys = choices.map(choice => "s{names[Int(choice) % names.size]}\ra\r{escape}{down}").join("")
+  run = after_typing(keys, ["pc-1", "pc-2", "pc-3"])
+  expect describe(document.decode(document.encode(run.app.fleet.value))) == run.fleet()
+}
+
 test "an inherited value can be overridden, turned off and inherited again" {
   lines: List<Text> = [". dns=a", "pc-1"]
   expect after_typing("{down}\t\rb\r", lines).fleet() == [". dns=a", "pc-1 dns=ab"]
