@@ -92,8 +92,9 @@ cleanup finds nothing, which is what protects a group that has come to inherit i
 
 **The export** has a row for every computer, and for every setting that applies to it. Every column
 of those rows is true, and there's no other row but the header. This stops where the rows are handed
-to the CSV writer. The quoting, the marks on formulas, the order and that no row is repeated are
-only tested.
+to the CSV writer. The quoting, the marks on formulas, the notice about them, the order and that no
+row is repeated are only tested. With `--exact`, the rows go to the writer that adds no marks, and
+there's no byte-order mark.
 
 **The file.**
 - The list of nodes that's saved has exactly the fleet's paths, kinds, values and locks, and a fleet
@@ -102,12 +103,26 @@ only tested.
 - Every change marks the fleet as unsaved, and only a save that succeeds clears that mark. When the
   saves happen is only tested.
 - The tree's file is only written by a call that first compares it with contents that this session
-  opened or tried to save. The export is the only other file that's written.
+  opened or tried to save. The export and the rescue file are the only others that are written.
+- An export is only written after a comparison has found the tree's file missing, or with contents
+  that this session opened or tried to save.
+- In a file that's accepted, every setting has a name, and no two are spellings of the same one.
+  Which spellings count as the same, and the message, are only tested.
+
+**The rescue file.**
+- Whenever a save fails, the latest tree is handed to the rescue, which only reports success if a
+  file took that tree or already had it. That it succeeds wherever a file can be written, the file's
+  name, and when it's removed, are only tested.
+- It's only made by a call that refuses a name that's taken. It's only replaced or removed by a call
+  that first compares it with the contents on record. That the record has only what this session
+  wrote or tried to write is proved for an update, and only tested for a new file.
 
 ## What's checked at run time
 - Each save makes that comparison, and is refused if the file differs. Sessions take turns at it,
   but another program's write in the instant after the comparison could be lost.
-- Each export checks that it wouldn't replace the tree's file.
+- Each change to a rescue file makes the same comparison, with the same gap.
+- Each export checks that it wouldn't replace the tree's file, and that nobody else has changed that
+  file. A change that comes while the export is being written doesn't stop it.
 
 ## What's only tested
 Besides what's named above:
@@ -118,4 +133,7 @@ Besides what's named above:
 - Folding, finding, and the rest of what the screen shows.
 - That the file survives a power cut and a kill, that a failed save is retried, and that of two
   sessions that save at once, one is told.
+- Generated sessions in which the disk fills, the folder is protected, and others change or remove
+  the tree's file or the rescue file. They check the files, the warnings and the export after each
+  event, and the exit code at the end.
 - The built program, on 2,000 computers with 40 settings each.

@@ -14,8 +14,6 @@ fn RescueFile.is_own(self, found: Snapshot) -> Bool {
 
 // Returns none if someone else has changed or removed the file, which then isn't this session's.
 fn RescueFile.read(self) -> Snapshot? {
-  claim if succeeds and result is some(found) { @is_own(found) }
-
   found = file_changes.snapshot(@path) catch io.Error { reason: :is_folder | :not_file, .. } {
     return none
   }
@@ -28,6 +26,16 @@ fn RescueFile.update(edit self, text: Frozen<Text>) -> Bool {
   claim never uses files except [file_changes.snapshot, Snapshot.replace_if_unchanged]
   claim before Snapshot.replace_if_unchanged(expected, to, bytes, _) {
     to == (old self).path and (old self).is_own(expected) and bytes == text.value.bytes
+  }
+
+  // Nobody else's contents are ever taken for this session's.
+  claim every version in @versions { (old @versions).has(version) or version == text }
+
+  // It only reports success if the file took the text, or had it already.
+  claim if succeeds and result {
+    Snapshot.replace_if_unchanged returned _ or any file_changes.snapshot(read) returned found {
+      read == @path and found.bytes is some(bytes) and bytes == text.value.bytes
+    }
   }
 
   found = @read() else return false
@@ -73,6 +81,15 @@ pub fn Rescue.new() -> Rescue { Rescue {} }
 pub fn Rescue.save(edit self, tree_path: Path, fleet: Fleet) -> Outcome {
   // A file is only made under a free name, and only replaced or removed while it's this session's.
   claim never uses files except [files.read, io.save_new, RescueFile.update, RescueFile.remove]
+  claim before io.save_new(to, bytes, _) {
+    last Folder.rescue_path(_, beside, _) returned path
+      and beside == tree_path
+      and to == path
+      and bytes == document.encode(fleet).bytes
+  }
+
+  claim before RescueFile.update(_, text) { text.value == document.encode(fleet) }
+  claim if result is :rescued(_) { io.save_new returned _ or RescueFile.update returned true }
 
   text = Frozen.of(document.encode(fleet))
   path = @save_in(@folder, tree_path, text) catch e {
