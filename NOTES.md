@@ -16,6 +16,11 @@ None.
 9. Work that can't be saved is in a rescue file, wherever one can be written, and a rescue never
    replaces or removes a file that this session didn't make.
 10. No export is written while the tree's file holds someone else's changes.
+11. Consolidating never changes a computer's value, a lock, an overruled value, a value that a group
+    holds, or anything outside the branch or in an unticked setting. It adds nothing below a lock.
+12. Consolidating leaves the fewest stored values that rule 11 allows, so doing it again finds
+    nothing in the settings that I accepted.
+13. A consolidation changes nothing until `y`, which applies exactly what its preview showed.
 
 ## Other rules
 - There's one top group, which can be renamed but not moved or deleted.
@@ -51,6 +56,14 @@ None.
 - A group that has its own value, even "not set", ends a cleanup with that value, held or inherited,
   and a second cleanup finds nothing to do. So a group goes on holding a value that it could inherit
   if, without that, it would lie open to another value that two or more overrides share.
+- Of equally small consolidations, the one that gives values to the fewest groups is taken, so a
+  setting that can't shrink is left alone. Other ties are settled from the top down: a group takes
+  no value if that's as good, else "not set", else the value that's first by Unicode code points.
+- A consolidation's summary has a row for each setting that would shrink, with the greatest saving
+  first and ties in the settings panel's order. A row counts the branch's stored values, including
+  "not set", locks and overruled values. The total above the rows is the whole tree's.
+- An unticked setting keeps its row and its numbers, and Enter still lists what ticking it would do.
+  `y` does nothing in that list, or while nothing is ticked.
 - Undo goes back to the start of the session. Each step keeps a copy of the fleet in memory.
 - If a save fails for any reason, a warning stays up and the save is retried. The tree goes at once
   to a rescue file, which the warning names and which is kept up to date. A save that succeeds
