@@ -61,10 +61,24 @@ pub spec fn resolved(fleet: Fleet, id: Id, setting: Str) -> Effective {
 pub fn Fleet.effective(self, id: Id, setting: Str) -> Effective {
   claim result == resolved(self, id, setting)
 
-  above = @inherited(id, setting)
+  @effective_under(@inherited(id, setting), id, setting)
+}
+
+fn Fleet.effective_under(self, take above: Effective, id: Id, setting: Str) -> Effective {
   if above.is_locked { return above }
   own = @entry(id, setting) else return above
   Effective { value: own.value, source: id, is_locked: own.is_locked }
+}
+
+// Returns what the setting comes to throughout the tree's outline, in one pass however deep it is.
+pub fn Fleet.effective_throughout(self, outline: [Id], setting: Str) -> Map<Id, Effective> {
+  var found = Map<Id, Effective>()
+  for id in outline {
+    above = if @tree.parent(id) is some(parent) { found[parent] } else { Effective {} }
+    found[id] = @effective_under(above, id, setting)
+  }
+
+  found
 }
 
 // Returns what the setting would come to here if there were no entry for it here.

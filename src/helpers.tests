@@ -30,6 +30,11 @@ pub fn fleet_of(lines: [Text]) -> Fleet {
   fleet
 }
 
+// Returns lines for computers that are numbered from 1, and all have the same entries.
+pub fn computers(prefix: Str, count: Size, entries: Str) -> List<Text> {
+  List.filled_by(count, n => "{prefix}{n + 1} {entries}")
+}
+
 // The reverse of `fleet_of`, with a line for every group and computer.
 pub fn describe(fleet: Fleet) -> List<Text> {
   fleet.tree.outline().map(id => {
