@@ -1,3 +1,4 @@
+import random
 import ./helpers { computers, describe, fleet_of, id_of }
 
 fn result_of(lines: [Text], top: Str = "Acme") -> List<Text> {
@@ -68,4 +69,112 @@ test "a value rises past groups in which it's no commoner than another" {
 test "an empty value isn't taken for not set" {
   expect holders(computers("pc", 3, "proxy=") + ["pc4"]) == [". proxy=", "pc4 proxy=-"]
   expect holders(["pc1 proxy=", "pc2 proxy=-"]) == ["pc1 proxy="]
+}
+
+// A slow model, from the ticket's words, which tries every way to give values to groups. It has one
+// setting, and its nodes are in a list in which each comes after its group.
+data Node { parent: Int?, is_computer: Bool, entry: Entry? }
+
+// These are in the order that settles a tie.
+const model_values: List<Text?> = [none, "", "B", "a"]
+
+// Returns the entry that decides the value at a node: the highest lock, or else the nearest.
+fn winner(nodes: [Node], at: Int?) -> Entry? {
+  node = nodes[try at]
+  above = winner(nodes, node.parent)
+  if above?.is_locked == true { above } else { node.entry else above }
+}
+
+fn is_in(nodes: [Node], at: Int, top: Int) -> Bool {
+  at == top or (nodes[at].parent is some(parent) and is_in(nodes, parent, top))
+}
+
+fn model_result(nodes: [Node], top: Int) -> List<Node> {
+  open = List
+    .filled_by(nodes.size, at => at)
+    .filter(at => is_in(nodes, at, top) and winner(nodes, at)?.is_locked != true)
+  groups = open.filter(at => not nodes[at].is_computer and nodes[at].entry is none)
+  needs = open.filter(at => nodes[at].is_computer).map(at => (at, winner(nodes, at)?.value))
+  smallest(copy nodes, groups, needs)
+}
+
+// Tries each choice for each of `groups`, with the overrides that the computers then need.
+fn smallest(take nodes: List<Node>, groups: [Int], needs: [(Int, Text?)]) -> List<Node> {
+  if groups.is_empty() {
+    for (at, value) in needs {
+      is_inherited = winner(nodes, nodes[at].parent)?.value == value
+      nodes[at].entry = if is_inherited { none } else { Entry { value } }
+    }
+
+    return nodes
+  }
+
+  var best = smallest(nodes, groups[1..], needs)
+  for value in model_values {
+    nodes[groups[0]].entry = Entry { value }
+    tried = smallest(nodes, groups[1..], needs)
+    if size_of(tried) < size_of(best) { best = tried }
+  }
+
+  best
+}
+
+// Counts the stored values, and then those of groups.
+fn size_of(nodes: [Node]) -> (Int, Int) {
+  (
+    nodes.count(node => node.entry is not none),
+    nodes.count(node => node.entry is not none and not node.is_computer),
+  )
+}
+
+const group_count = 5
+
+// The groups come first. Most of them hold nothing, and a computer often copies the one before it,
+// so that there's a lot to choose from.
+fn random_nodes(edit rng: random.Rng) -> List<Node> {
+  var nodes = List<Node>()
+  for at in 0..group_count + rng.below(20) {
+    is_computer = at >= group_count
+    entry = Entry {
+      value: model_values[rng.below(model_values.size)],
+      is_locked: not is_computer and rng.below(3) == 0,
+    }
+
+    node = Node {
+      parent: if at == 0 { none } else { rng.below(min(at, group_count)) },
+      is_computer,
+      entry: if is_computer == (rng.below(6) > 0) { entry } else { none },
+    }
+
+    nodes.push(if at > group_count and rng.below(3) == 0 { nodes[at - 1] } else { node })
+  }
+
+  nodes
+}
+
+fn as_fleet(nodes: [Node]) -> Fleet {
+  var fleet = Fleet.new("n0")
+  for at, node in nodes {
+    if node.parent is some(parent) {
+      _ = fleet.add(Id(parent), "n{at}", if node.is_computer { :computer } else { :group })
+    }
+
+    if node.entry is some(entry) { fleet.put(Id(at), "os", entry) }
+  }
+
+  fleet
+}
+
+test "the result is the one that trying everything finds, and a second run changes nothing" (
+  seed: u64,
+) {
+  set_time_limit(120s)
+  var rng = random.new(seed)
+  for _ in 0..10 {
+    nodes = random_nodes(edit rng)
+    top = if rng.below(3) == 0 { rng.below(group_count) } else { 0 }
+    after = consolidated(as_fleet(nodes), Id(top))
+    expect describe(after) == describe(as_fleet(model_result(nodes, top)))
+    expect describe(consolidated(after, Id(top))) == describe(after)
+  }
 }
