@@ -6,6 +6,7 @@ import ./cleanup { is_equivalent }
 import ./fleet { Fleet }
 import ./previews
 import ./warning { show_warnings }
+import ./wording { totals_text }
 
 pub type CleanupDialog { preview: Frozen<EntryPreview>, effect: Text, row: Size = 0 }
   claim is_equivalent(@preview.before.value, @preview.after.value)
@@ -22,7 +23,7 @@ pub fn CleanupDialog.open(fleet: Frozen<Fleet>) -> CleanupDialog? {
   preview = EntryPreview.new(fleet, cleanup.cleaned(fleet.value))
   if preview.rows.is_empty() { return none }
 
-  effect = "from {fleet.entry_count().with_noun("stored value", "stored values")} to {preview.after.entry_count().with_commas()}"
+  effect = totals_text(fleet.value, preview.after.value)
   CleanupDialog { preview: Frozen.of(preview), effect }
 }
 

@@ -153,6 +153,7 @@ const dialogs: List<(Text, Text)> = [
   ("/pc-0\rm", "Enter accept"),
   ("/pc-0\rm\r", "y move"),
   ("c", "y clean up"),
+  ("C", "y consolidate"),
 ]
 
 test "the warning is up, and x is refused, just while the file is someone else's" (

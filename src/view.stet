@@ -3,6 +3,7 @@ import extra/term_ui as ui
 import extra/tui { Style }
 import ./app { App, Notice, is_unchanged }
 import ./cleanup_dialog { CleanupDialog }
+import ./consolidation_dialog { ConsolidationDialog }
 import ./fleet { Fleet }
 import ./forms { NameForm, SettingForm }
 import ./move_dialog { MoveDialog }
@@ -19,6 +20,7 @@ type Dialog =
   | find(Picker)
   | move(MoveDialog)
   | cleanup(CleanupDialog)
+  | consolidation(ConsolidationDialog)
 
 pub type Screen { pub readonly app: App, dialog: Dialog? = none }
   // A preview is never out of date.
@@ -72,7 +74,10 @@ pub fn show(edit screen: Screen, warnings: [Text] = []) {
   ui.key_help()
 
   // These dialogs would cover the warnings, so they show them instead.
-  if screen.dialog is not some(:find(_) | :move(_) | :cleanup(_)) { show_warnings(warnings) }
+  if screen.dialog is not some(:find(_) | :move(_) | :cleanup(_) | :consolidation(_)) {
+    show_warnings(warnings)
+  }
+
   if edit screen.dialog is some(dialog) and show_dialog(edit screen.app, edit dialog, warnings) {
     screen.dialog = none
   }
@@ -88,8 +93,15 @@ fn command_keys(edit screen: Screen) {
       screen.dialog = :cleanup(cleanup)
     } else {
       screen.app.notice = :done(
-        "Nothing to clean up. A repeated value stays put while a neighbor inherits that setting."
+        "Nothing to clean up. A repeated value stays put while a neighbor inherits that setting. Press C to consolidate, which can add exceptions."
       )
+    }
+  } else if ui.is_pressed(:char('C'), help: "consolidate") {
+    if ConsolidationDialog.open(screen.app) is some(consolidation) {
+      screen.dialog = :consolidation(consolidation)
+    } else {
+      group = screen.app.fleet.tree.name(screen.app.current_group())
+      screen.app.notice = :done("Nothing to consolidate in {group}.")
     }
   } else if ui.is_pressed(:char('/'), help: "find") {
     tree = screen.app.fleet.tree
@@ -118,6 +130,7 @@ fn show_dialog(edit app: App, edit dialog: Dialog, warnings: [Text]) -> Bool {
     :find(picker) => find_dialog(edit app, edit picker, warnings)
     :move(move) => move.show(edit app, warnings)
     :cleanup(cleanup) => cleanup.show(edit app, warnings)
+    :consolidation(consolidation) => consolidation.show(edit app, warnings)
   }
 }
 

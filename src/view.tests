@@ -1,7 +1,8 @@
 // A Session runs the view with no terminal.
 import ./document
+import ./export
 import ./fleet { Entry }
-import ./helpers { describe, fleet_of, id_of }
+import ./helpers { computers, describe, fleet_of, id_of }
 
 const down = "\x1b[B"
 const escape = "\x1b"
@@ -218,7 +219,7 @@ test "whatever is pressed on any screen, the fleet reads back and can be undone"
 
 test "no command gets past an open preview" {
   lines: List<Text> = [".", "Lab", "Lab/pc-1 dns=a", "Lab/pc-2 dns=a", "Sales"]
-  preview = each("/Lab\rmSales\r", "/Lab\r\tc")
+  preview = each("/Lab\rmSales\r", "/Lab\r\tc", "/Lab\r\tC")
   run = after_typing("sdns\rb\r{preview}uUlindsx\ty", lines)
   expect run.fleet() == after_typing("sdns\rb\r{preview}y", lines).fleet()
   expect run.app.revision == 2
@@ -288,6 +289,7 @@ test "whatever its length, all that a choice depends on can be read" (
     ("{choose}\r", group + setting + was + offered),
     ("{choose}\rk", group + setting + was),
     ("c", setting + was),
+    ("C", setting),
     ("/pc-1\r\t", setting + was),
     ("/{group}\rd", group),
   )
@@ -314,4 +316,71 @@ test "a setting whose name only looks like another's is marked" {
 
 test "a new group isn't folded because an undone one was" {
   expect after_typing("gOne\r{left}ugTwo\r", []).shows("▾ Two")
+}
+
+const one_lacking: List<Text> = [
+  ".", "pc1 proxy=p", "pc2 proxy=p", "pc3 proxy=p", "pc4 proxy=p", "pc5",
+]
+
+test "where cleanup stalls, C consolidates from either panel, as one step to undo" {
+  stalled = after_typing("c", one_lacking, (80, 24))
+  expect stalled.shows("Nothing to clean up.") and stalled.shows("Press C")
+  preview = after_typing(each("C", "\tC"), one_lacking)
+  expect preview.shows("[x] proxy 4 2 1") and preview.fleet() == one_lacking
+
+  run = after_typing("Cy", one_lacking)
+  expect run.shows("Consolidated Acme, taking the tree from 4 stored values to 2.")
+  exported = export.to_csv(run.app.fleet.value).lines()
+  expect exported.has("Acme/pc1,proxy,p,yes,Acme,no")
+    and exported.has("Acme/pc5,proxy,,no,Acme/pc5,no")
+  expect after_typing("CyC", one_lacking).shows("Nothing to consolidate")
+  expect after_typing(each("C{escape}y", "Cyu"), one_lacking).fleet() == one_lacking
+}
+
+const example: [u8] = embed "../examples/office.json"
+
+fn in_example(keys: Str) -> Run { after_typing_into(document.decode(example), keys, (80, 24)) }
+
+test "Space unticks a setting, which keeps its row but leaves the total and is left alone" {
+  ticked = in_example("C")
+  expect ticked.shows("[x] printer 6 3 0") and ticked.shows("[x] screen_lock 4 3 0")
+  expect ticked.shows("from 22 stored values to 18.")
+  unticked = in_example("C ")
+  expect unticked.shows("[ ] printer 6 3 0") and unticked.shows("from 22 stored values to 21.")
+  expect in_example("C  ").screen == ticked.screen
+
+  run = in_example("C y")
+  expect run.shows("from 22 stored values to 21.")
+  expect run.fleet()
+    == in_example("").fleet().map(line => line.replace("reception screen_lock=15 min", "reception"))
+}
+
+test "with nothing ticked, y does nothing" {
+  unticked = in_example("C {down} ")
+  expect unticked.shows("from 22 stored values to 22.")
+  expect in_example("C {down} y").screen == unticked.screen
+  expect in_example("C {down} y{escape}u").shows("nothing to undo")
+}
+
+test "C on a computer consolidates just its group's branch" {
+  preview = in_example("/sales-03\rC")
+  expect preview.shows("Branch: Acme/Berlin/Sales")
+    and preview.shows("from 22 stored values to 21.")
+  expect preview.shows("[x] printer 3 2 0") and preview.screen.count("[x]") == 1
+
+  run = in_example("/sales-03\rCy")
+  expect run.app.selected_name() == "sales-03"
+  expect run.fleet().filter(line => line.contains("printer")) == [
+    "Berlin/Design/design-01 printer=plotter",
+    "Berlin/Design/design-02 printer=plotter",
+    "Berlin/Design/design-03 disk_encryption=off printer=plotter",
+    "Berlin/Sales printer=floor-2 vpn=always",
+    "Berlin/Sales/sales-03 printer=lobby",
+  ]
+  expect in_example("/Finance\rC").shows("Nothing to consolidate in Finance.")
+}
+
+test "consolidating away a setting's last entry takes its row from the settings panel" {
+  run = after_typing("\t{down}Cy", computers("pc", 2, "dns=a vpn=-"))
+  expect run.app.settings == ["dns"] and run.shows("dns is a, set by Acme.")
 }

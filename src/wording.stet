@@ -62,6 +62,11 @@ pub fn explanation(fleet: Fleet, id: Id, setting: Str) -> Text {
   "{origin} Otherwise it would be {sourced_text(fleet, id, above)}."
 }
 
+// Counts both fleets' entries, as in "from 22 stored values to 18".
+pub fn totals_text(before: Fleet, after: Fleet) -> Text {
+  "from {before.entry_count().with_noun("stored value", "stored values")} to {after.entry_count().with_commas()}"
+}
+
 // Puts the name first, as in "pc-01 in Acme/Sales", for a title whose end may be cut off.
 pub fn place_text(tree: Tree, id: Id) -> Text {
   parent = tree.parent(id) else return tree.name(id)
