@@ -1,13 +1,16 @@
-// The preview of a consolidation.
+// The preview of a consolidation: a summary by setting, and a list of one setting's changes.
 import extra/term_ui as ui
 import extra/tui { Style }
 import ./app { App }
+import ./changes { EntryPreview }
 import ./previews
 import ./proposal { Proposal }
 import ./warning { show_warnings }
 import ./wording { exact_text, totals_text }
 
-pub type ConsolidationDialog { proposal: Proposal, row: Size = 0 }
+type Listing { preview: Frozen<EntryPreview>, is_ticked: Bool, row: Size = 0 }
+
+pub type ConsolidationDialog { proposal: Proposal, row: Size = 0, listing: Listing? = none }
 
 // Returns none if no setting can shrink.
 pub fn ConsolidationDialog.open(app: App) -> ConsolidationDialog? {
@@ -17,19 +20,61 @@ pub fn ConsolidationDialog.open(app: App) -> ConsolidationDialog? {
 
 // Returns true when it's time to close.
 pub fn ConsolidationDialog.show(edit self, edit app: App, warnings: [Text]) -> Bool {
+  // The summary is drawn even while the list covers it, or it would forget how far it's scrolled.
   var is_done = false
   name: Text = @proposal.before.tree.name(@proposal.top)
   ui.dialog("consolidation", "Consolidate {name}", width: :fill, height: :fill, () => {
     @row = summary_table(@proposal, @row)
-    if ui.is_pressed(:char(' '), help: "tick or untick") {
-      @proposal.toggle(@proposal.rows[@row].setting)
-    } else if @proposal.has_ticks() and ui.is_pressed(:char('y'), help: "consolidate") {
-      totals = totals_text(@proposal.before.value, @proposal.after.value)
-      app.commit(@proposal.after, app.selected, "Consolidated {name}, taking the tree {totals}")
-      is_done = true
-    }
+    if @listing is none { is_done = @summary_keys(edit app, name) }
 
-    if ui.is_pressed(:escape, help: "cancel") { is_done = true }
+    // ui.key_help would get shorter under the list, which would scroll the table.
+    accept = if @proposal.has_ticks() { "y consolidate  " } else { "" }
+    ui.text(
+      "↑↓ select  Space tick  Enter list  → read on  {accept}Esc cancel",
+      style: ui.theme().muted,
+    )
+    show_warnings(warnings)
+  })
+
+  if edit @listing is some(listing) and listing.show(name, warnings) { @listing = none }
+  is_done
+}
+
+// Returns true when it's time to close.
+fn ConsolidationDialog.summary_keys(edit self, edit app: App, name: Str) -> Bool {
+  if @proposal.has_ticks() and ui.is_pressed(:char('y')) {
+    totals = totals_text(@proposal.before.value, @proposal.after.value)
+    app.commit(@proposal.after, app.selected, "Consolidated {name}, taking the tree {totals}")
+    return true
+  }
+
+  setting = copy @proposal.rows[@row].setting
+  if ui.is_pressed(:char(' ')) { @proposal.toggle(setting) }
+  if ui.is_pressed(:enter) {
+    @listing = Listing {
+      preview: Frozen.of(@proposal.changes(setting)),
+      is_ticked: @proposal.is_ticked(setting),
+    }
+  }
+
+  ui.is_pressed(:escape)
+}
+
+// Returns true when it's time to go back to the summary.
+fn Listing.show(edit self, name: Str, warnings: [Text]) -> Bool {
+  var is_done = false
+  ui.dialog("listing", "Consolidate {name}", width: :fill, height: :fill, () => {
+    changes = @preview.rows.size.with_noun("change", "changes")
+    ui.text(
+      if @is_ticked {
+        "This setting takes {changes}."
+      } else {
+        "This setting is unticked. If ticked, it would take {changes}."
+      }
+    )
+    ui.separator()
+    @row = previews.entry_table(@preview.value, @row)
+    if ui.is_pressed(:escape, help: "back") { is_done = true }
     ui.key_help()
     show_warnings(warnings)
   })
@@ -49,6 +94,7 @@ fn summary_table(proposal: Proposal, selected: Size) -> Size {
   path = proposal.before.tree.path(proposal.top)
   ui.label("Branch: {path}")
   ui.text("The whole tree goes {totals_text(proposal.before.value, proposal.after.value)}.")
+  ui.text("No computer's settings change.")
   ui.separator()
   rows = proposal.rows
   chosen = ui.table_list(
@@ -73,8 +119,6 @@ fn summary_table(proposal: Proposal, selected: Size) -> Size {
 
   row = rows[chosen]
   gains = row.new_overrides.with_noun("computer", "computers")
-  previews.details(
-    "{exact_text(row.setting)}: {gains} would gain an override in {path}. No computer's value changes."
-  )
+  previews.details("{exact_text(row.setting)}: {gains} would gain an override in {path}.")
   chosen
 }

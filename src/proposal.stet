@@ -1,5 +1,6 @@
 // A consolidation that's waiting to be accepted, and which of its settings are ticked. Its rows and
 // totals come from comparing whole fleets, so they can't drift from what's applied.
+import ./changes { EntryPreview }
 import ./consolidation { consolidated }
 import ./fleet { Fleet }
 import ./tree { Id }
@@ -57,6 +58,11 @@ pub fn Proposal.toggle(edit self, setting: Str) {
     @after = Frozen.of(with_setting_of(@after.value, @full.value, setting))
     @unticked.swap_remove(setting)
   }
+}
+
+// Lists what consolidating the setting would change, whether or not it's ticked.
+pub fn Proposal.changes(self, setting: Str) -> EntryPreview {
+  EntryPreview.new(@before, with_setting_of(@before.value, @full.value, setting))
 }
 
 // Returns `fleet` with the entries that `source` has for the setting in place of its own.

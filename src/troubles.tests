@@ -154,6 +154,7 @@ const dialogs: List<(Text, Text)> = [
   ("/pc-0\rm\r", "y move"),
   ("c", "y clean up"),
   ("C", "y consolidate"),
+  ("C\r", "pc-0: dns goes from a to (inherited)."),
 ]
 
 test "the warning is up, and x is refused, just while the file is someone else's" (

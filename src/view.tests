@@ -290,6 +290,7 @@ test "whatever its length, all that a choice depends on can be read" (
     ("{choose}\rk", group + setting + was),
     ("c", setting + was),
     ("C", setting),
+    ("C\r", setting + was),
     ("/pc-1\r\t", setting + was),
     ("/{group}\rd", group),
   )
@@ -383,4 +384,35 @@ test "C on a computer consolidates just its group's branch" {
 test "consolidating away a setting's last entry takes its row from the settings panel" {
   run = after_typing("\t{down}Cy", computers("pc", 2, "dns=a vpn=-"))
   expect run.app.settings == ["dns"] and run.shows("dns is a, set by Acme.")
+}
+
+test "Enter lists a setting's changes, and only Esc leads on from there" {
+  list = after_typing("C\r", one_lacking, (80, 24))
+  expect list.shows("6 changes") and list.shows("Acme proxy (inherited) p")
+  expect list.shows("pc{each(1..5)} proxy p (inherited)")
+  expect list.shows("pc5 proxy (inherited) (not set)")
+
+  pressed = after_typing("C\ry \r", one_lacking, (80, 24))
+  expect pressed.screen == list.screen and pressed.fleet() == one_lacking
+  expect after_typing("C\r{escape}y", one_lacking).fleet()
+    == [". proxy=p", "pc1", "pc2", "pc3", "pc4", "pc5 proxy=-"]
+}
+
+test "the list has just the selected setting, even if that's unticked" {
+  list = in_example("C{down} \r")
+  expect list.shows("is unticked") and list.shows("reception screen_lock 15 min (inherited)")
+  expect not list.shows("printer")
+}
+
+test "Esc comes back to the same summary, with its ticks, selection and scrolling" {
+  entries = List.filled_by(40, n => "s{n.zero_pad(2)}=on").join(" ")
+  var screen = Screen.new(App.new(fleet_of(computers("pc", 2, entries))))
+  var session = ui.Session.new((each(50, 80), 24))
+  frames = ["C \x1b[F", " ", "\x1b[A".repeat(each(0, 5)), "\r{down}", escape].map(keys => {
+    session.send_keys(keys, uses_alt: false)
+    session.render((edit provider) => with ui.View = edit provider { show(edit screen) }).text()
+  })
+
+  expect frames[2].contains("[ ] s39") and not frames[3].contains("[x]")
+  expect frames[4] == frames[2]
 }
