@@ -185,6 +185,58 @@ fn User.clean_up(edit self, model: Model) -> Model? {
   cleaned
 }
 
+fn total(model: Model) -> Int { model.values().sum(own => own.size) }
+
+// Returns the row that a consolidation's summary should have for a ticked setting.
+fn summary_row(before: Model, after: Model, top: Str, setting: Str) -> Text {
+  paths = before.keys().filter(path => is_in(path, top))
+  had = paths.filter(path => before[path].has(setting))
+  have = paths.filter(path => after[path].has(setting))
+  "[x] {setting} {had.size} {have.size} {have.count(path => is_computer(path) and not had.has(path))}"
+}
+
+// Reads each row's list of changes, unticks the row for `skipped` if there's one, and accepts.
+fn User.consolidate(edit self, model: Model, selected: Str, skipped: Setting?) -> Model? {
+  top = if is_computer(selected) { parent_of(selected) } else { selected }
+  var summary = @press("C"), listed = List<Text>()
+  rows = summary.filter(line => line.starts_with("[x]"))
+  if rows.is_empty() {
+    expect summary.has("Nothing to consolidate in {name_of(top)}.")
+    return none
+  }
+
+  for row in rows {
+    changes = table_rows(@press("\r"))
+    is_skipped = row.words().get(1) == skipped?.name
+    if not is_skipped { listed.extend(changes) }
+    summary = @press("y{escape}{if is_skipped { " " } else { "" }}{down}")
+  }
+
+  expect @actual() == model and summary.has("Branch: {top}")
+  _ = @press("y{escape}")
+  if listed.is_empty() { return none }
+
+  after = @actual()
+  expect listed.sorted() == differences(
+    model,
+    (path, setting) => (entry_cell(model, path, setting), entry_cell(after, path, setting)),
+  )
+  expect summary.any(
+    line => line.contains("from {total(model)} stored") and line.ends_with("to {total(after)}.")
+  )
+  for row in summary.filter(line => line.starts_with("[x]")) {
+    expect row == summary_row(model, after, top, row.words().list()[1])
+  }
+
+  for path in model.keys().filter(path => is_computer(path) or not is_in(path, top)) {
+    expect Setting.all.all(
+      setting => value_at(after, path, setting.name) == value_at(model, path, setting.name)
+    )
+  }
+
+  after
+}
+
 type Name = one | two
 
 type Command =
@@ -196,6 +248,7 @@ type Command =
   | delete
   | move(pick: u8, keeps_behavior: Bool)
   | clean_up
+  | consolidate(skipped: Setting?)
 
 // Runs the command on `path`, which is selected. Returns the model after it, or none if it's
 // refused.
@@ -253,6 +306,7 @@ fn User.run(edit self, model: Model, path: Str, command: Command) -> Model? {
     }
     :move(pick, keeps_behavior) => return @move(model, path, pick, keeps_behavior)
     :clean_up => return @clean_up(model)
+    :consolidate(skipped) => return @consolidate(model, path, skipped)
   }
 
   next
@@ -316,4 +370,16 @@ test "a session agrees with the model after every command" (
 test "each move of the starting tree shows what it then does" {
   set_time_limit(120s)
   check_session([:run(u8(each(1..10)), :move(u8(each(0..4)), each(false, true))), :undo, :redo])
+}
+
+test "each consolidation shows what it then does" {
+  set_time_limit(120s)
+
+  // A computer in East repeats that group's vpn, so that both settings can shrink.
+  check_session([
+    :run(7, :set(:vpn, :red)),
+    :run(u8(each(0..10)), :consolidate(Setting.all.get(each(0..3)))),
+    :undo,
+    :redo,
+  ])
 }

@@ -142,3 +142,17 @@ test "a changed file is noticed with no key pressed, and isn't exported" with sc
     expect read_file("office.json.rescue-1") is none
   })
 }
+
+test "a consolidation is saved, or else rescued" with scenarios {
+  scenarios.run(main.main, autostart: false, () => {
+    write_file("office.json", document.encode(fleet_of(["pc-1 dns=a", "pc-2 dns=a"])))
+    session = start_command("office.json", has_terminal: true)
+    press(session, "", "Acme")
+    press(session, "C", "[x] dns")
+    is_theirs = each(false, true)
+    if is_theirs { write_office("proxy.new") }
+    press(session, "y", "Consolidated")
+    name = if is_theirs { "office.json.rescue-1" } else { "office.json" }
+    expect becomes_true(1s, () => on_disk(name) == [". dns=a", "pc-1", "pc-2"])
+  })
+}
