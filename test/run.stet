@@ -1,7 +1,8 @@
 // Types into the built program, PROGRAM, on a terminal of its own. It cleans up a fleet of 2,000
 // computers and moves a branch, and checks that the export has the same values afterward. Then it
 // changes the file, and checks that that's noticed and that the work is rescued. The file isn't in
-// the working folder, so this also tries the limits in package.stet.
+// the working folder, so this also tries the limits in package.stet. A second session times
+// the consolidation of an inventory of the same size.
 import csv
 import exec
 import io
@@ -48,6 +49,25 @@ fn large_fleet() -> Text {
   "\{\"nodes\":[{nodes.join(",")}]}"
 }
 
+// No group has a value. Every computer has a tag of its own, and all but one in each team have the
+// same value for every other setting.
+fn inventory() -> Text {
+  var nodes: List<Text> = [node("Acme", "group", [])]
+  for team in 0..site_count * teams_per_site {
+    nodes.push(node("Acme/team{team}", "group", []))
+    for desk in 0..computers_per_team {
+      var values: List<Text> = ["\"tag\":\"{team}-{desk}\""]
+      if desk > 0 {
+        values.append(List.filled_by(setting_count - 1, n => "\"s{n.zero_pad(2)}\":\"std\""))
+      }
+
+      nodes.push(node("Acme/team{team}/pc{team}-{desk}", "computer", values))
+    }
+  }
+
+  "\{\"nodes\":[{nodes.join(",")}]}"
+}
+
 // Returns each row's computer, setting and value, without the groups that the computer is in.
 fn exported_values() -> List<Text> {
   rows = csv.rows(io.read_text("effective-settings.csv"), ',')
@@ -63,9 +83,9 @@ fn press(terminal: net.Conn, edit screen: tui.Pane, keys: Str, text: Str) {
   }
 }
 
-fn main() {
+fn start(fleet: Str) -> exec.Child {
   io.make_folders("data")
-  io.save("data/office.json", large_fleet())
+  io.save("data/office.json", fleet)
   program = settings.program("PROGRAM") else panic("PROGRAM isn't set")
   options = exec.Start {
     input: :terminal,
@@ -76,6 +96,18 @@ fn main() {
   }
 
   :started(child) = exec.start("{program} data/office.json", options) else panic("it didn't start")
+  child
+}
+
+fn quit(child: exec.Child, terminal: net.Conn) {
+  // Read to the end, since it can't end while the terminal's buffer is full.
+  terminal.add("q".bytes)
+  while tasks.limit_waits(30s, () => terminal.next()) is not none {}
+  if not exec.wait_for_end(child) is :exited(0) { panic("it didn't end cleanly") }
+}
+
+fn clean_up_and_move() {
+  child = start(large_fleet())
   terminal = Exec.stream(child, :input) else panic("it has no terminal")
   var screen = tui.Pane.new(80, 24, 0)
   press(terminal, edit screen, "", "▾ Acme")
@@ -102,13 +134,43 @@ fn main() {
   if not io.read_text("data/office.json.rescue-1").contains("new-1") { panic("it wasn't rescued") }
   io.save("data/office.json", saved)
 
-  // Read to the end, since it can't end while the terminal's buffer is full.
-  terminal.add("q".bytes)
-  while tasks.limit_waits(30s, () => terminal.next()) is not none {}
-  if not exec.wait_for_end(child) is :exited(0) { panic("it didn't end cleanly") }
+  quit(child, terminal)
   if not io.read_text("data/office.json").contains("Acme/site9/team00/new-1") {
     panic("the move or the new computer wasn't saved")
   }
 
   if io.list_names("data") != ["office.json"] { panic("the rescue file was left behind") }
+}
+
+fn consolidate() {
+  child = start(inventory())
+  terminal = Exec.stream(child, :input) else panic("it has no terminal")
+  var screen = tui.Pane.new(80, 24, 0)
+  press(terminal, edit screen, "", "▾ Acme")
+  started = Clock.monotonic()
+  press(terminal, edit screen, "C", "from 76,100 stored values to 5,939.")
+  elapsed = Clock.monotonic() - started
+  if elapsed > 2s { panic("the preview took {elapsed}") }
+
+  // These rows account for all of that saving, so the tag has none.
+  for n in 0..setting_count - 1 {
+    setting = "s{n.zero_pad(2)}"
+    press(terminal, edit screen, if n == 0 { "" } else { "\x1b[B" }, "{setting}: 100 computers")
+    shown = screen.frame(0).text().words().list().join(" ")
+    if not shown.contains("[x] {setting} 1,900 101 100") { panic("a row is wrong in {shown}") }
+  }
+
+  press(terminal, edit screen, "\x1b[B\r", "2,001 changes")
+  press(terminal, edit screen, "\x1b", "y consolidate")
+  press(terminal, edit screen, "y", "taking the tree from 76,100 stored values to 5,939.")
+  press(terminal, edit screen, "C", "Nothing to consolidate")
+  quit(child, terminal)
+  if io.read_text("data/office.json").count("\"std\"") != setting_count - 1 {
+    panic("the consolidation wasn't saved")
+  }
+}
+
+fn main() {
+  clean_up_and_move()
+  consolidate()
 }
