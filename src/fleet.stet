@@ -72,6 +72,9 @@ fn Fleet.effective_under(self, take above: Effective, id: Id, setting: Str) -> E
 
 // Returns what the setting comes to throughout the tree's outline, in one pass however deep it is.
 pub fn Fleet.effective_throughout(self, outline: [Id], setting: Str) -> Map<Id, Effective> {
+  claim every id, effective in result { effective == resolved(self, id, setting) }
+  claim every id in outline { result.has(id) }
+
   var found = Map<Id, Effective>()
   for id in outline {
     above = if @tree.parent(id) is some(parent) { found[parent] } else { Effective {} }

@@ -101,3 +101,15 @@ proof fn same_place_same_value(before: Fleet, after: Fleet, id: Id, setting: Tex
     same_place_same_value(before, after, parent, setting)
   }
 }
+
+// No setting depends on another's entries.
+pub proof fn same_entries_same_value(before: Fleet, after: Fleet, id: Id, setting: Str) {
+  require identical(after.tree, before.tree)
+  require every other: Id { after.entry(other, setting) == before.entry(other, setting) }
+  claim resolved(after, id, setting) == resolved(before, id, setting)
+  decreases before.tree.depth(id)
+
+  if before.tree.parent(id) is some(parent) {
+    same_entries_same_value(before, after, parent, setting)
+  }
+}
