@@ -85,7 +85,7 @@ pub spec fn is_entry_accounted_for(
     or any change in changes { change.id == id and change.setting == setting }
 }
 
-fn settings_in_either(before: Fleet, after: Fleet) -> List<Text> {
+pub fn settings_in_either(before: Fleet, after: Fleet) -> List<Text> {
   claim every id: Id, setting: Text {
     result.has(setting) or resolved(before, id, setting) == resolved(after, id, setting)
   }

@@ -1,10 +1,12 @@
 // The preview of a consolidation: a summary by setting, and a list of one setting's changes.
 import extra/term_ui as ui
 import extra/tui { Style }
-import ./app { App }
+import ./app { App, is_one_step, is_unchanged }
 import ./changes { EntryPreview }
+import ./consolidation { is_harmless }
+import ./fleet { Fleet }
 import ./previews
-import ./proposal { Proposal }
+import ./proposal { Proposal, any_ticks_are_harmless }
 import ./warning { show_warnings }
 import ./wording { exact_text, totals_text }
 
@@ -12,14 +14,48 @@ type Listing { preview: Frozen<EntryPreview>, is_ticked: Bool, row: Size = 0 }
 
 pub type ConsolidationDialog { proposal: Proposal, row: Size = 0, listing: Listing? = none }
 
+// Says that the preview starts from this fleet.
+pub spec fn ConsolidationDialog.is_for(self, fleet: Frozen<Fleet>) -> Bool {
+  identical(@proposal.before, fleet)
+}
+
 // Returns none if no setting can shrink.
 pub fn ConsolidationDialog.open(app: App) -> ConsolidationDialog? {
+  claim if result is some(dialog) {
+    dialog.is_for(app.fleet) and dialog.proposal.top == app.current_group()
+  }
+
   proposal = Proposal.new(app.fleet, app.current_group())
   if proposal.rows.is_empty() { none } else { ConsolidationDialog { proposal } }
 }
 
 // Returns true when it's time to close.
 pub fn ConsolidationDialog.show(edit self, edit app: App, warnings: [Text]) -> Bool {
+  proved require @is_for(app.fleet)
+  claim result or @is_for(app.fleet)
+  claim @proposal.top == old @proposal.top
+
+  // Only y in the summary changes anything, and it applies the fleet that was just summed up.
+  claim before App.commit(_, _, _, _) { ui.is_pressed(key: :char('y')) returned true }
+  claim before App.commit(current, applied, _, _) {
+    last summary_table(shown, _) returned _
+      and identical(shown.before, current.fleet)
+      and identical(shown.after, applied)
+  }
+
+  claim if old @listing is not none or not (old @proposal).has_ticks() { App.commit never called }
+  claim after ui.is_pressed(key, _, _) returned true { key != :char('y') or App.commit called }
+  claim if App.commit called {
+    result and is_one_step(old app, app)
+  } else {
+    is_unchanged(old app, app)
+  }
+
+  // No key changes a computer's values, a lock, a group's entry or anything outside the branch.
+  claim is_harmless(old app.fleet.value, app.fleet.value, @proposal.top) by {
+    any_ticks_are_harmless(@proposal)
+  }
+
   // The summary is drawn even while the list covers it, or it would forget how far it's scrolled.
   var is_done = false
   name: Text = @proposal.before.tree.name(@proposal.top)

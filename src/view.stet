@@ -32,6 +32,7 @@ spec fn is_current(dialog: Dialog?, fleet: Frozen<Fleet>) -> Bool {
   match dialog {
     some(:move(move)) => move.is_for(fleet)
     some(:cleanup(cleanup)) => cleanup.is_for(fleet)
+    some(:consolidation(consolidation)) => consolidation.is_for(fleet)
     else => true
   }
 }
@@ -48,8 +49,8 @@ const setting_columns = [
 
 // This runs again after every key, so it changes the state only inside a handler.
 pub fn show(edit screen: Screen, warnings: [Text] = []) {
-  // While a move or a cleanup is open, nothing changes until it's accepted.
-  claim if old screen.dialog is some(:move(_) | :cleanup(_)) {
+  // While a preview is open, nothing changes until it's accepted.
+  claim if old screen.dialog is some(:move(_) | :cleanup(_) | :consolidation(_)) {
     is_unchanged(old screen.app, screen.app) or ui.is_pressed(key: :char('y')) returned true
   }
 
@@ -119,7 +120,7 @@ fn command_keys(edit screen: Screen) {
 fn show_dialog(edit app: App, edit dialog: Dialog, warnings: [Text]) -> Bool {
   proved require is_current(dialog, app.fleet)
   claim result or is_current(dialog, app.fleet)
-  claim if old dialog is :move(_) | :cleanup(_) {
+  claim if old dialog is :move(_) | :cleanup(_) | :consolidation(_) {
     is_unchanged(old app, app) or ui.is_pressed(key: :char('y')) returned true
   }
 
