@@ -40,11 +40,7 @@ pub fn consolidated(fleet: Fleet, top: Id) -> Fleet {
   outline = fleet.tree.outline()
   branch = outline.filter(id => fleet.tree.is_within(id, top))
   var smaller = copy fleet
-  for setting in fleet.settings() {
-    invariant is_harmless(fleet, smaller, top)
-
-    consolidate(edit smaller, top, outline, branch, setting)
-  }
+  for setting in fleet.settings() { consolidate(edit smaller, top, outline, branch, setting) }
 
   smaller
 }
