@@ -2,7 +2,8 @@
 
 A full-screen terminal program for a tree of groups and computers. Each computer takes the nearest
 value above it, unless a higher group has locked that setting. Moving a branch previews every value
-that would change, and cleanup lifts repeated values into parents.
+that would change, cleanup lifts repeated values into parents, and consolidating does so even where
+a few computers differ.
 
 ## Running it
 
@@ -24,8 +25,9 @@ locks refuse that. Then press `c` to preview a cleanup.
 |-|-|
 | The tree | ↑ ↓ select, ← → fold, `m` move, `a` add a computer, `g` add a group, `r` rename, `d` delete |
 | The settings | Enter edit, `l` lock or unlock, `i` inherit again, `n` override with "not set" |
-| Both | Tab switch, `s` set a value, `c` clean up, `x` export, `/` find, `u` undo, `U` redo, `q` quit |
+| Both | Tab switch, `s` set a value, `c` clean up, `C` consolidate, `x` export, `/` find, `u` undo, `U` redo, `q` quit |
 | A preview | `a` adopt or `k` keep for a move, `y` accept, Esc go back |
+| A consolidation | ↑ ↓ select, Space untick or tick, Enter list the changes, `y` accept, Esc go back |
 
 A cell that's too narrow ends in …, and the selected row is spelled out below its table. In the
 settings and in a preview, ← → scroll that text if it's long.
@@ -42,6 +44,29 @@ The tree's file is JSON that lists each group and computer by its path, so a scr
 from an inventory. See examples/office.json. A value is text, or null for "not set". A file is
 refused if it has an empty setting name, or spells one in two ways, such as `Proxy` and `proxy`.
 
+## Cleaning up or consolidating
+Both store fewer values, and neither changes any computer's settings.
+
+Use `C` when computers hold values that belong on their groups, as after an inventory, or when `c`
+stalls because a few computers lack a value. It leaves the fewest stored values that it can in the
+selected group's branch, or that of the selected computer's group. To do so it gives values to
+groups that had none, and adds exceptions for the few that differ, which may say "not set". A
+computer that you add later inherits those new values, and an exception won't follow a later change
+to the group's value. Untick any setting that you want left as it is.
+
+Use `c` to tidy the whole tree without adding any exception, and after `C`. Consolidating leaves a
+value that a group already holds where it is, and cleanup can merge those.
+
+## Which files it may touch
+Nothing confines at run time which files the program may touch, beyond your own permissions.
+package.stet says `may edit anything`, since no narrower limit allows a rescue file beside the tree.
+
+The compiler checks it instead. The claim at the top of src/main.stet lists the functions that open,
+compare and save the tree, write and remove the rescue file, and export. Code that reaches a file
+any other way doesn't build. That doesn't limit the paths that those functions use. Their own
+claims, which `stet prove` checks, say when they may write: see "The file" and "The rescue file"
+below.
+
 ## What's proved
 The proofs are about calls that return. They don't rule out a panic, or show that cleanup ends.
 
@@ -55,6 +80,17 @@ computer holds a lock. Which names are valid, and which count as the same, is on
 the tree's shape or names. It gives no computer a new override. A group that had its own value ends
 with that value, held or inherited. That it lifts what it can is only tested. So is that a second
 cleanup finds nothing, which is what protects a group that has come to inherit its value.
+
+**Consolidating**, whichever settings are ticked, changes no computer's values, no lock, no value
+that a lock overrules, no value that a group holds, and nothing about the tree's shape or names. It
+adds nothing below a lock, and changes nothing outside the branch or in an unticked setting.
+- Nothing changes until `y` in the summary, with a setting ticked. That applies the very fleet that
+  the summary was just handed, as one step to undo. Every setting that it changes has a row.
+- The list that's made for a setting has just the changes that `y` makes to it if it's ticked. That
+  Enter and Space act on the selected row, and the rows' numbers and order and the totals, are only
+  tested.
+- That it leaves the fewest stored values, how ties are settled, and that a second run finds
+  nothing, are only tested. The test compares it with a search of every choice on small trees.
 
 **Moves.**
 - A move puts the branch in the chosen group, and everything else stays in its own. Nothing is lost
@@ -136,4 +172,5 @@ Besides what's named above:
 - Generated sessions in which the disk fills, the folder is protected, and others change or remove
   the tree's file or the rescue file. They check the files, the warnings and the export after each
   event, and the exit code at the end.
-- The built program, on 2,000 computers with 40 settings each.
+- The built program, on 2,000 computers with 40 settings each, where `C` has to open within two
+  seconds.
