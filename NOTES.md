@@ -1,7 +1,9 @@
 # Notes
 
 ## Open questions
-None.
+- Should a move that keeps behavior drop a value that's the same as the destination's, but overrides
+  another inside the branch? Say that Team has `q`, its pc1 has `p`, and the destination has `p`. The
+  ticket says to drop each such value, but pc1 would then get `q`, which breaks rule 3. So it stays.
 
 ## Rules that must always hold
 1. The highest lock always wins. Without a lock, a computer takes the nearest value above it.
@@ -21,6 +23,9 @@ None.
 12. Consolidating leaves the fewest stored values that rule 11 allows, so doing it again finds
     nothing in the settings that I accepted.
 13. A consolidation changes nothing until `y`, which applies exactly what its preview showed.
+14. A move's preview lists every value that it drops, and `y` applies exactly what it showed.
+15. A move never drops a lock, a value that's overruled after it, or anything outside the moved
+    branch. A move that adopts drops nothing.
 
 ## Other rules
 - There's one top group, which can be renamed but not moved or deleted.
@@ -46,6 +51,13 @@ None.
 - If that move takes the branch out from under a lock, the lock is copied to the top of the branch,
   so the values that it was overruling stay overruled. A single computer gets a plain override.
   Either replaces an overruled value that the moved group or computer had itself.
+- That move then drops each value in the branch that's the same as the destination's, held or
+  inherited, if its holder would inherit the same value without it, even from a group in the branch.
+  "Not set" is the same as no value. Other repeats are left for cleanup.
+- So if a computer leaves a lock for a group that supplies the locked value without a lock, its own
+  overruled value is dropped, whatever it was, and no override takes its place.
+- That move's line counts the dropped values apart from the overrides, as in "Takes 3 overrides and
+  drops 1." "No value changes." then goes on the line below.
 - Cleanup covers the whole tree. A group with no value of its own takes the commonest value among
   the overrides nearest below it, if two or more that share it can then be dropped. A tie favors the
   value that the group inherits.
