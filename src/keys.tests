@@ -38,6 +38,45 @@ fn with_branch_at(model: Model, from: Str, to: Str) -> Model {
   Map.of_pairs(model.map((path, own) => (relocated(path, from, to), own)))
 }
 
+// Moves the branch, and gives its top any value or lock that it would lose.
+fn with_overrides(model: Model, from: Str, to: Str) -> Model {
+  var moved = with_branch_at(model, from, to)
+  for setting in Setting.all {
+    if is_below_lock(moved, to, setting.name) { continue }
+    wanted = Entry {
+      value: value_at(model, from, setting.name),
+      is_locked: winner(model, from, setting.name)?.is_locked == true and not is_computer(from),
+    }
+
+    if wanted != (winner(moved, to, setting.name) else Entry { value: none }) {
+      moved[to][setting.name] = wanted
+    }
+  }
+
+  moved
+}
+
+// Drops each of the branch's values that's the same as its parent's, unless any value would change.
+fn without_supplied(model: Model, top: Str) -> Model {
+  var smaller = copy model
+  for path in model.keys().filter(path => is_in(path, top)) {
+    for setting, entry in model[path] {
+      if entry.is_locked or is_below_lock(model, path, setting) { continue }
+      if entry.value != value_at(model, parent_of(top), setting) { continue }
+
+      var trial = copy smaller
+      trial[path].swap_remove(setting)
+      if model.all(
+        (other, _) => value_at(trial, other, setting) == value_at(model, other, setting)
+      ) {
+        smaller = trial
+      }
+    }
+  }
+
+  smaller
+}
+
 // Returns a row for each setting whose two cells differ, in the words of a preview.
 fn differences(model: Model, cells: fn(Str, Str) -> (Text, Text)) -> List<Text> {
   var rows = List<Text>()
@@ -145,9 +184,7 @@ fn User.move(edit self, model: Model, top: Str, pick: u8, keeps_behavior: Bool) 
     return none
   }
 
-  // Only the top of the branch may get overrides.
-  var kept = copy adopted
-  kept[to] = @actual()[to]
+  kept = without_supplied(with_overrides(model, top, to), to)
   expect table_rows(keep_screen) == differences(
     adopted,
     (path, setting) => (entry_cell(adopted, path, setting), entry_cell(kept, path, setting)),

@@ -46,7 +46,8 @@ pub spec fn only_overrides(before: Fleet, after: Fleet, top: Id) -> Bool {
     }
 }
 
-// Adds overrides at the top of the branch, so that no value changes.
+// Adds overrides at the top of the branch, so that no value changes, and drops the branch's values
+// that `destination` supplies.
 pub fn keeping(fleet: Fleet, top: Id, destination: Id) -> Outcome {
   require fleet.tree.has(top) and fleet.tree.has(destination)
   claim if succeeds {
@@ -80,6 +81,7 @@ pub fn keeping(fleet: Fleet, top: Id, destination: Id) -> Outcome {
     outside_is_untouched(fleet, moved, top, destination, destination, setting)
   }
 
+  drop_supplied(edit moved, fleet.tree.branch(top).keys(), destination)
   :kept(moved)
 }
 
@@ -172,4 +174,23 @@ fn add_overrides(edit moved: Fleet, fleet: Fleet, top: Id, destination: Id) {
       moved.put(top, setting, entry)
     }
   }
+}
+
+// A drop changes nothing that's inherited, so the order doesn't matter.
+fn drop_supplied(edit fleet: Fleet, branch: [Id], destination: Id) {
+  for setting in fleet.settings() {
+    offered = fleet.effective(destination, setting).value
+    for id in branch { drop_if_supplied(edit fleet, id, setting, offered) }
+  }
+}
+
+fn drop_if_supplied(edit fleet: Fleet, holder: Id, setting: Str, offered: Text?) {
+  own = fleet.entry(holder, setting) else return
+  if own.is_locked or own.value != offered { return }
+
+  // A group between the holder and the destination may have another value, which would take over.
+  above = fleet.inherited(holder, setting)
+  if above.is_locked or above.value != offered { return }
+
+  fleet.clear(holder, setting)
 }

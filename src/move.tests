@@ -46,6 +46,59 @@ test "a lock that agrees with the whole branch is no obstacle" {
     == [".", "New vpn!=on", "New/Lab vpn=on", "New/Lab/pc-1"]
 }
 
+test "keeping drops what the destination supplies, at any depth, and nothing outside the branch" {
+  lines: List<Text> = [
+    "New printer=p",
+    "New/pc0 printer=p",
+    "Old printer=p",
+    "Old/Team/Desk printer=p",
+    "Old/Team/Desk/pc1 printer=p",
+    "Old/Team/Desk/pc2 printer=P",
+  ]
+  expect kept(lines, "Team") == [
+    ".",
+    "New printer=p",
+    "New/Team",
+    "New/Team/Desk",
+    "New/Team/Desk/pc1",
+    "New/Team/Desk/pc2 printer=P",
+    "New/pc0 printer=p",
+    "Old printer=p",
+  ]
+}
+
+test "not set is the same as no value, but an empty value and other repeats stay" {
+  expect kept(["New", "Team vpn=always", "Team/pc1 note= vpn=always", "Team/pc2 note=-"], "Team")
+    == [".", "New", "New/Team vpn=always", "New/Team/pc1 note= vpn=always", "New/Team/pc2"]
+}
+
+test "locks stay, and so do the values that they overrule after the move" {
+  lines: List<Text> = [
+    "New disk!=on usb=blocked",
+    "Team disk=on usb!=blocked",
+    "Team/pc1 disk=on usb=blocked",
+  ]
+  expect kept(lines, "Team") == [".", lines[0], "New/{lines[1]}", "New/{lines[2]}"]
+}
+
+test "the destination's value stays where it overrides another inside the branch" {
+  expect kept(["New dns=p", "Team dns=q", "Team/Desk dns=p", "Team/Desk/pc1 dns=p"], "Team")
+    == [".", "New dns=p", "New/Team dns=q", "New/Team/Desk dns=p", "New/Team/Desk/pc1"]
+  expect kept(["New", "Team dns=q", "Team/pc1 dns=-"], "Team")
+    == [".", "New", "New/Team dns=q", "New/Team/pc1 dns=-"]
+}
+
+test "the destination's value stays below an override that the move adds" {
+  expect kept(["New dns=p vpn=on", "Old dns=q", "Old/Team/pc1 dns=p vpn=on"], "Team")
+    == [".", "New dns=p vpn=on", "New/Team dns=q vpn=-", "New/Team/pc1 dns=p vpn=on", "Old dns=q"]
+}
+
+test "a computer that leaves a lock holds the locked value only if it wouldn't inherit it" {
+  computer = "Old/pc1 vpn={each("on", "off")}"
+  expect kept(["New vpn=on", "Old vpn!=on", computer], "pc1").has("New/pc1")
+  expect kept(["New vpn=off", "Old vpn!=on", computer], "pc1").has("New/pc1 vpn=on")
+}
+
 test "a refusal names the highest lock on each setting, and a computer that it would change" {
   fleet =
     fleet_of(["EU vpn!=on", "EU/New dns!=a vpn!=off", "Lab vpn=on", "Lab/pc-1", "Lab/pc-2 vpn=off"])
@@ -75,7 +128,20 @@ test "a move into the branch itself, a computer or a taken name is refused" {
   expect adopting(fleet, inner, fleet.tree.outline()[4]) fails Problem.not_a_group
 }
 
-test "by the model, a move keeps every value unless a lock forbids it" (
+// The ticket's words, and then a trial of whether the holder's value survives the drop.
+fn model_can_drop(fleet: Fleet, destination: Id, id: Id, setting: Str) -> Bool {
+  own = fleet.entry(id, setting) else return false
+  if own.value != model_value(fleet, destination, setting) { return false }
+  if lineage(fleet, id).any(above => fleet.entry(above, setting)?.is_locked == true) {
+    return false
+  }
+
+  var without = copy fleet
+  without.clear(id, setting)
+  model_value(without, id, setting) == own.value
+}
+
+test "by the model, a move keeps every value and drops what it can, unless a lock forbids it" (
   sprouts: List<Sprout>,
   picks: (u8, u8),
 ) {
@@ -105,6 +171,14 @@ test "by the model, a move keeps every value unless a lock forbids it" (
     expect moved.tree.depth(id) == lineage(moved, id).size - 1
     for setting in Setting.all {
       expect model_value(moved, id, setting.name) == model_value(fleet, id, setting.name)
+      is_in_branch = lineage(fleet, id).has(top)
+      expect not (is_in_branch and model_can_drop(moved, destination, id, setting.name))
+      if id == top or moved.entry(id, setting.name) == fleet.entry(id, setting.name) { continue }
+
+      var restored = copy moved
+      restored.put(id, setting.name, fleet.entry(id, setting.name) else panic("an entry was added"))
+      expect is_in_branch and moved.entry(id, setting.name) is none
+      expect model_can_drop(restored, destination, id, setting.name)
     }
   }
 }
