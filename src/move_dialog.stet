@@ -141,7 +141,7 @@ fn MoveDialog.show_plan(edit self, edit app: App, plan: Plan, warnings: [Text]) 
       previews.value_table(plan.adopting, @row)
     } else {
       match plan.keeping {
-        :kept(overrides) => previews.entry_table(overrides, @row)
+        :kept(preview) => previews.entry_table(preview, @row)
         :refused(conflicts) => conflict_list(app.fleet.value, conflicts, @row)
       }
     }
@@ -174,8 +174,14 @@ fn Plan.outcome(self, keeps_behavior: Bool) -> Frozen<Fleet>? {
 
 fn Keeping.effect(self) -> Text {
   match self {
-    :kept(overrides) =>
-      "Takes {overrides.rows.size.with_noun("override", "overrides")}. No value changes."
+    :kept(preview) => {
+      dropped = preview.rows.count(change => change.after is none)
+      taken = (preview.rows.size - dropped).with_noun("override", "overrides")
+      if dropped == 0 { return "Takes {taken}. No value changes." }
+
+      // At 80 columns, the two sentences don't fit on one line.
+      "Takes {taken} and drops {dropped.with_commas()}.\nNo value changes."
+    }
     :refused(conflicts) => "Refused, because of {conflicts.size.with_noun("lock", "locks")}."
   }
 }

@@ -342,6 +342,76 @@ const example: [u8] = embed "../examples/office.json"
 
 fn in_example(keys: Str) -> Run { after_typing_into(document.decode(example), keys, (80, 24)) }
 
+test "a move there and back drops the overrides that it took, as one step to undo" {
+  there = "/design\rmlondon\rk"
+  expect in_example(there).shows("Takes 3 overrides. No value changes.")
+  in_london = in_example("{there}y").fleet()
+  expect in_london.has(
+    "London/Design language=de proxy=proxy.berlin usb_storage=- wallpaper=studio.png"
+  )
+
+  back = "{there}ymberlin\rk"
+  preview = in_example(back)
+  expect preview.shows("Takes 0 overrides and drops 3.") and preview.shows("No value changes.")
+  expect preview.shows("Design language de (inherited)")
+  expect preview.shows("Design proxy proxy.berlin (inherited)")
+  expect preview.shows("Design usb_storage (not set) (inherited)")
+  expect preview.fleet() == in_london
+
+  expect document.encode(in_example("{back}y").app.fleet.value)
+    == document.encode(document.decode(example))
+  expect in_example("{back}yu").fleet() == in_london
+}
+
+test "a move counts its drops apart from its overrides, and drops nothing if it adopts" {
+  choose = "/sales-02\rmlondon\r"
+  expect in_example("{choose}k").shows("Takes 3 overrides and drops 1.")
+  run = in_example("{choose}ky")
+  expect run.fleet()
+    .has("London/sales-02 printer=floor-2 proxy=proxy.berlin usb_storage=- vpn=always")
+  exported = export.to_csv(run.app.fleet.value).lines()
+  expect exported.has("Acme/London/sales-02,language,en,yes,Acme/London,no")
+  expect in_example("{choose}kay").fleet().has("London/sales-02 language=en printer=floor-2")
+}
+
+test "a move drops a value that the destination only inherits" {
+  preview = in_example("/reception\rmberlin\rk")
+  expect preview.shows("Takes 3 overrides and drops 1.")
+  expect preview.shows("reception screen_lock 15 min (inherited)")
+  run = in_example("/reception\rmberlin\rky")
+  expect run.fleet().has("Berlin/reception language=en proxy=proxy.london usb_storage=read-only")
+}
+
+test "a move that locks refuse drops nothing" {
+  run = in_example("/{each("design", "sales-02")}\rmfinance\rky")
+  expect run.shows("Refused, because of 2 locks.") and run.fleet() == in_example("").fleet()
+}
+
+test "the line counts a replaced value as an override, and each removed one as a drop" {
+  (lines, line) = each(
+    (
+      "New printer=p;New/pc0 printer=p;Old printer=p;Old/Team/Desk printer=p;Old/Team/Desk/pc1 printer=p;Old/Team/Desk/pc2 printer=P",
+      "Takes 0 overrides and drops 2.",
+    ),
+    (
+      "New;Team vpn=always;Team/pc1 note= vpn=always;Team/pc2 note=-",
+      "Takes 0 overrides and drops 1.",
+    ),
+    (
+      "New disk!=on usb=blocked;Team disk=on usb!=blocked;Team/pc1 disk=on usb=blocked",
+      "Takes 0 overrides. No value changes.",
+    ),
+    ("New dns=a;Old vpn!=on;Old/Team dns=a vpn=off", "Takes 1 override and drops 1."),
+  )
+  run = after_typing("/Team\rmNew\rk", lines.split(';').map(node => Text(node)), (80, 24))
+  expect run.shows(line)
+}
+
+test "a move that drops a setting's last entry takes its row from the settings panel" {
+  run = after_typing("\t{down}\t/pc\rmNew\rky\t", [". dns=a", "New", "pc-1 vpn=-"])
+  expect run.app.settings == ["dns"] and run.shows("dns is a, set by Acme.")
+}
+
 test "Space unticks a setting, which keeps its row but leaves the total and is left alone" {
   ticked = in_example("C")
   expect ticked.shows("[x] printer 6 3 0") and ticked.shows("[x] screen_lock 4 3 0")
