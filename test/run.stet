@@ -2,7 +2,7 @@
 // computers and moves a branch, and checks that the export has the same values afterward. Then it
 // changes the file, and checks that that's noticed and that the work is rescued. The file isn't in
 // the working folder, so this also tries the limits in package.stet. A second session times
-// the consolidation of an inventory of the same size.
+// the consolidation of an inventory of the same size. In a third, a move drops 80,000 values.
 import csv
 import exec
 import io
@@ -63,6 +63,21 @@ fn inventory() -> Text {
 
       nodes.push(node("Acme/team{team}/pc{team}-{desk}", "computer", values))
     }
+  }
+
+  "\{\"nodes\":[{nodes.join(",")}]}"
+}
+
+// Every computer is in Old, and repeats all of Acme's values.
+fn repetitive_fleet() -> Text {
+  values = List.filled_by(setting_count, n => "\"s{n.zero_pad(2)}\":\"std\"")
+  var nodes: List<Text> = [
+    node("Acme", "group", values),
+    node("Acme/New", "group", []),
+    node("Acme/Old", "group", []),
+  ]
+  for desk in 0..site_count * teams_per_site * computers_per_team {
+    nodes.push(node("Acme/Old/pc{desk.zero_pad(4)}", "computer", values))
   }
 
   "\{\"nodes\":[{nodes.join(",")}]}"
@@ -170,7 +185,22 @@ fn consolidate() {
   }
 }
 
+fn move_and_drop() {
+  child = start(repetitive_fleet())
+  terminal = Exec.stream(child, :input) else panic("it has no terminal")
+  var screen = tui.Pane.new(80, 24, 0)
+  press(terminal, edit screen, "", "▾ Acme")
+  press(terminal, edit screen, "/Old\rmNew\rk", "Takes 0 overrides and drops 80,000.")
+  press(terminal, edit screen, "\x1b[F", "Acme/New/Old/pc1999: s39 goes from std to (inherited).")
+  press(terminal, edit screen, "y", "keeping its behavior")
+  quit(child, terminal)
+  if io.read_text("data/office.json").count("\"std\"") != setting_count {
+    panic("the drops weren't saved")
+  }
+}
+
 fn main() {
   clean_up_and_move()
   consolidate()
+  move_and_drop()
 }
