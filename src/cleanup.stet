@@ -4,7 +4,7 @@
 // the values that they overrule, are left alone.
 part proofs/cleanup
 
-import ./fleet { Entry, Fleet, locks, resolved, same_entries_except }
+import ./fleet { Entry, Fleet, drop_changes_no_value, locks, resolved, same_entries_except }
 import ./tree { Id }
 
 // Says that the tree, every computer's values, every lock and every value that a lock overrules are

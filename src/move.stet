@@ -2,7 +2,10 @@
 // a new fleet, which can be previewed before it takes the old one's place.
 part proofs/move
 
-import ./fleet { Entry, Fleet, resolved, same_entries_except, same_values }
+import ./fleet {
+  Entry, Fleet, drop_changes_no_value, is_edit_of, locks, resolved, same_entries_except,
+  same_values,
+}
 import ./tree { Id, Problem, is_moved }
 
 // The branch keeps its own entries, and inherits everything else from `destination`.
@@ -34,16 +37,64 @@ pub spec fn prevents(fleet: Fleet, top: Id, destination: Id, conflict: Conflict)
     and resolved(fleet, conflict.member, conflict.setting).value != lock.value
 }
 
-// Says that only `top` has other entries than before, and that a group stays under its locks.
+// Says that only `top` gains or replaces an entry, and that a group stays under its locks.
 pub spec fn only_overrides(before: Fleet, after: Fleet, top: Id) -> Bool {
   (every id: Id, setting: Text {
-    id == top or after.entry(id, setting) == before.entry(id, setting)
+    id == top
+      or after.entry(id, setting) is none
+      or after.entry(id, setting) == before.entry(id, setting)
   })
     and every setting: Text {
       if resolved(before, top, setting).is_locked and not before.tree.is_computer(top) {
         resolved(after, top, setting).is_locked
       }
     }
+}
+
+// Says that `id` would get `value` with no entry of its own, and not from a lock.
+pub spec fn would_inherit(fleet: Fleet, id: Id, setting: Str, value: Text?) -> Bool {
+  if fleet.tree.parent(id) is some(parent) {
+    above = resolved(fleet, parent, setting)
+    above.value == value and not above.is_locked
+  } else {
+    value is none
+  }
+}
+
+// Says that `own` is the destination's value with no lock, and that `id` would inherit the same.
+pub spec fn is_supplied(own: Entry?, fleet: Fleet, destination: Id, id: Id, setting: Str) -> Bool {
+  offered = resolved(fleet, destination, setting).value
+  own == Entry { value: offered } and would_inherit(fleet, id, setting, offered)
+}
+
+// Says that the branch is left with no value that `destination` supplies, and has lost no other,
+// except an overruled one at `top` whose replacement was supplied.
+pub spec fn drops_just_supplied(before: Fleet, after: Fleet, top: Id, destination: Id) -> Bool {
+  every id: Id, setting: Text {
+    if before.tree.covers(top, id) {
+      not is_supplied(after.entry(id, setting), after, destination, id, setting)
+        and (not is_dropped(before, after, id, setting)
+          or is_supplied(before.entry(id, setting), after, destination, id, setting)
+          or (id == top
+            and before.tree.is_computer(id)
+            and resolved(before, id, setting).is_locked))
+    }
+  }
+}
+
+// Says that nothing that's dropped is a lock, is overruled afterward or is outside the branch.
+pub spec fn drops_safely(before: Fleet, after: Fleet, top: Id) -> Bool {
+  every id: Id, setting: Text {
+    if is_dropped(before, after, id, setting) {
+      not locks(before, id, setting)
+        and not resolved(after, id, setting).is_locked
+        and before.tree.covers(top, id)
+    }
+  }
+}
+
+pub spec fn is_dropped(before: Fleet, after: Fleet, id: Id, setting: Str) -> Bool {
+  before.entry(id, setting) is not none and after.entry(id, setting) is none
 }
 
 // Adds overrides at the top of the branch, so that no value changes, and drops the branch's values
@@ -55,6 +106,8 @@ pub fn keeping(fleet: Fleet, top: Id, destination: Id) -> Outcome {
       :kept(moved) => is_moved(fleet.tree, moved.tree, top, destination)
         and same_values(fleet, moved)
         and only_overrides(fleet, moved, top)
+        and drops_just_supplied(fleet, moved, top, destination)
+        and drops_safely(fleet, moved, top)
       :refused(found) => not found.is_empty()
         and every conflict in found { prevents(fleet, top, destination, conflict) }
     }
@@ -81,7 +134,11 @@ pub fn keeping(fleet: Fleet, top: Id, destination: Id) -> Outcome {
     outside_is_untouched(fleet, moved, top, destination, destination, setting)
   }
 
-  drop_supplied(edit moved, fleet.tree.branch(top).keys(), destination)
+  spec overridden = moved
+  branch = fleet.tree.branch(top).keys()
+  drop_supplied(edit moved, branch, destination)
+  proof drops_are_right(fleet, overridden, moved, branch, top, destination)
+
   :kept(moved)
 }
 
@@ -156,6 +213,7 @@ fn add_overrides(edit moved: Fleet, fleet: Fleet, top: Id, destination: Id) {
 
   claim every setting: Text {
     compensates(moved.entry(top, setting), fleet, top, destination, setting)
+      and not is_dropped(fleet, moved, top, setting)
   }
 
   settings = fleet.settings()
@@ -165,6 +223,7 @@ fn add_overrides(edit moved: Fleet, fleet: Fleet, top: Id, destination: Id) {
       id == top or moved.entry(id, name) == fleet.entry(id, name)
     }
 
+    invariant every name: Text { not is_dropped(fleet, moved, top, name) }
     invariant every name: Text {
       compensates(moved.entry(top, name), fleet, top, destination, name)
         or (not settings[..at].has(name) and moved.entry(top, name) == fleet.entry(top, name))
@@ -178,13 +237,41 @@ fn add_overrides(edit moved: Fleet, fleet: Fleet, top: Id, destination: Id) {
 
 // A drop changes nothing that's inherited, so the order doesn't matter.
 fn drop_supplied(edit fleet: Fleet, branch: [Id], destination: Id) {
-  for setting in fleet.settings() {
+  claim is_thinned(old fleet, fleet, branch, destination)
+  claim every setting: Text {
+    has_none_supplied(old fleet, fleet, branch, destination, setting)
+  }
+
+  settings = fleet.settings()
+  for at, setting in settings {
+    invariant is_thinned(old fleet, fleet, branch, destination)
+    invariant every done in settings[..at] {
+      has_none_supplied(old fleet, fleet, branch, destination, done)
+    }
+
     offered = fleet.effective(destination, setting).value
-    for id in branch { drop_if_supplied(edit fleet, id, setting, offered) }
+    for position, id in branch {
+      invariant is_thinned(old fleet, fleet, branch, destination)
+      invariant every done in settings[..at] {
+        has_none_supplied(old fleet, fleet, branch, destination, done)
+      }
+
+      invariant has_none_supplied(old fleet, fleet, branch[..position], destination, setting)
+
+      drop_if_supplied(edit fleet, id, setting, offered)
+    }
   }
 }
 
 fn drop_if_supplied(edit fleet: Fleet, holder: Id, setting: Str, offered: Text?) {
+  claim is_edit_of(old fleet, fleet, holder, setting) and same_behavior(old fleet, fleet)
+  claim if (old fleet).entry(holder, setting) == Entry { value: offered }
+      and would_inherit(old fleet, holder, setting, offered) {
+    fleet.entry(holder, setting) is none
+  } else {
+    identical(fleet, old fleet)
+  }
+
   own = fleet.entry(holder, setting) else return
   if own.is_locked or own.value != offered { return }
 
@@ -193,4 +280,7 @@ fn drop_if_supplied(edit fleet: Fleet, holder: Id, setting: Str, offered: Text?)
   if above.is_locked or above.value != offered { return }
 
   fleet.clear(holder, setting)
+  prove every id: Id, name: Text { same_behavior_at(old fleet, fleet, id, name) } by {
+    drop_changes_no_value(old fleet, fleet, holder, setting, id, name)
+  }
 }

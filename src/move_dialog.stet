@@ -4,7 +4,7 @@ import extra/tui { Style }
 import ./app { App, is_one_step, is_unchanged }
 import ./changes { EntryPreview, ValuePreview }
 import ./fleet { Fleet, same_values }
-import ./move { Conflict, only_overrides, prevents }
+import ./move { Conflict, drops_just_supplied, drops_safely, only_overrides, prevents }
 import ./picker { Picker }
 import ./previews
 import ./tree { Id, is_moved }
@@ -21,6 +21,8 @@ type Plan { top: Id, destination: Id, adopting: ValuePreview, effect: Text, keep
       and is_moved(preview.before.tree, preview.after.tree, @top, @destination)
       and same_values(preview.before.value, preview.after.value)
       and only_overrides(preview.before.value, preview.after.value, @top)
+      and drops_just_supplied(preview.before.value, preview.after.value, @top, @destination)
+      and drops_safely(preview.before.value, preview.after.value, @top)
     :refused(conflicts) => not conflicts.is_empty() and every conflict in conflicts {
       prevents(@adopting.before.value, @top, @destination, conflict)
     }
@@ -128,6 +130,12 @@ fn MoveDialog.show_plan(edit self, edit app: App, plan: Plan, warnings: [Text]) 
   // Once keeping is chosen, no key changes a value. If a lock has refused it, y does nothing.
   claim if old @keeps_behavior { same_values(old app.fleet.value, app.fleet.value) }
   claim if old @keeps_behavior and plan.keeping is :refused(_) { is_unchanged(old app, app) }
+
+  claim if old @keeps_behavior {
+    drops_safely(old app.fleet.value, app.fleet.value, plan.top)
+  } else {
+    identical(app.fleet.entries, old app.fleet.entries)
+  }
 
   var is_done = false
   name = plan.adopting.before.tree.name(plan.top)

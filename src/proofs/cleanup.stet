@@ -1,4 +1,4 @@
-// Why each step of cleanup is safe. Both lemmas go by induction up the tree.
+// Why a lift is safe. The lemma goes by induction up the tree.
 part of cleanup
 
 proof fn lift_reaches_only_followers(
@@ -24,33 +24,5 @@ proof fn lift_reaches_only_followers(
 
   if before.tree.parent(id) is some(parent) {
     lift_reaches_only_followers(before, after, group, setting, parent, name)
-  }
-}
-
-proof fn drop_changes_no_value(
-  before: Fleet,
-  after: Fleet,
-  holder: Id,
-  setting: Str,
-  id: Id,
-  name: Text,
-) {
-  require identical(after.tree, before.tree) and same_entries_except(after, before, holder, setting)
-  require after.entry(holder, setting) is none
-  require before.entry(holder, setting) is some(own)
-    and not own.is_locked
-    and own.value
-      == if before.tree.parent(holder) is some(parent) {
-        resolved(before, parent, setting).value
-      } else {
-        none
-      }
-
-  claim resolved(after, id, name).value == resolved(before, id, name).value
-  claim resolved(after, id, name).is_locked == resolved(before, id, name).is_locked
-  decreases before.tree.depth(id)
-
-  if before.tree.parent(id) is some(parent) {
-    drop_changes_no_value(before, after, holder, setting, parent, name)
   }
 }

@@ -113,3 +113,32 @@ pub proof fn same_entries_same_value(before: Fleet, after: Fleet, id: Id, settin
     same_entries_same_value(before, after, parent, setting)
   }
 }
+
+// Dropping an entry that repeats what it would inherit changes no value and no lock.
+pub proof fn drop_changes_no_value(
+  before: Fleet,
+  after: Fleet,
+  holder: Id,
+  setting: Str,
+  id: Id,
+  name: Text,
+) {
+  require identical(after.tree, before.tree) and same_entries_except(after, before, holder, setting)
+  require after.entry(holder, setting) is none
+  require before.entry(holder, setting) is some(own)
+    and not own.is_locked
+    and own.value
+      == if before.tree.parent(holder) is some(parent) {
+        resolved(before, parent, setting).value
+      } else {
+        none
+      }
+
+  claim resolved(after, id, name).value == resolved(before, id, name).value
+  claim resolved(after, id, name).is_locked == resolved(before, id, name).is_locked
+  decreases before.tree.depth(id)
+
+  if before.tree.parent(id) is some(parent) {
+    drop_changes_no_value(before, after, holder, setting, parent, name)
+  }
+}
