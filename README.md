@@ -21,6 +21,13 @@ values that would change if Design adopted its new surroundings. Press `k` to se
 that would keep its behavior, and `y` to move it. Choose `finance` in place of `london` to see two
 locks refuse that. Then press `c` to preview a cleanup.
 
+A move with `k` also drops the branch's values that its new group supplies, so that they follow that
+group's later changes. Move Design back into `berlin` that way, and the preview says "Takes 0
+overrides and drops 3." Each has a row with "(inherited)" under After, and one `u` undoes the move
+and its drops. Locks stay, and so do the values that they overrule. So does a value that overrides a
+different one inside the branch, since dropping it would change behavior. A move with `a` drops
+nothing.
+
 | Where | Keys |
 |-|-|
 | The tree | ↑ ↓ select, ← → fold, `m` move, `a` add a computer, `g` add a group, `r` rename, `d` delete |
@@ -98,7 +105,13 @@ adds nothing below a lock, and changes nothing outside the branch or in an untic
 - A move that keeps behavior changes no value on any computer or group. It adds overrides only at
   the top of the branch, and a setting that was locked for the moved group stays locked. That it
   adds only those that it needs is only tested.
-- If a lock refuses it, each lock that's named is the winning one at the destination, and would
+- That move leaves no unlocked value in the branch that's the same as the destination's, and that
+  its holder would inherit anyway with no lock above it. It drops no other, except that a computer
+  which is moved out from under a lock may lose the value that the lock overruled. When it does is
+  only tested.
+- No move drops a lock, a value that's overruled after it, or anything outside the branch. One that
+  adopts changes no stored value.
+- If a lock refuses a move, each lock that's named is the winning one at the destination, and would
   change a value in the branch. That it names all such locks is only tested.
 - Otherwise a move fails only if it's of the top group, into a computer, into its own branch or onto
   a taken name, and the reason that it gives is true.
@@ -111,7 +124,7 @@ adds nothing below a lock, and changes nothing outside the branch or in an untic
   drawn, and those rows start from the present fleet. After a lock has refused a move, `y` does
   nothing until you choose to adopt.
 - This stops where the rows are handed to the table. Their text on the screen, that none is
-  repeated, and that `y` is offered at all, are only tested.
+  repeated, the counts above them, and that `y` is offered at all, are only tested.
 
 **Commands.**
 - Setting, locking and inheriting change just that setting's entry on the selected group or
@@ -173,4 +186,4 @@ Besides what's named above:
   the tree's file or the rescue file. They check the files, the warnings and the export after each
   event, and the exit code at the end.
 - The built program, on 2,000 computers with 40 settings each, where `C` has to open within two
-  seconds.
+  seconds, and one move drops all 80,000 values.
