@@ -24,9 +24,10 @@ locks refuse that. Then press `c` to preview a cleanup.
 A move with `k` also drops the branch's values that its new group supplies, so that they follow that
 group's later changes. Move Design back into `berlin` that way, and the preview says "Takes 0
 overrides and drops 3." Each has a row with "(inherited)" under After, and one `u` undoes the move
-and its drops. Locks stay, and so do the values that they overrule. So does a value that overrides a
-different one inside the branch, since dropping it would change behavior. A move with `a` drops
-nothing.
+and its drops. It drops no lock, and no value that's overruled after the move. Nor does it drop a
+value that overrides a different one inside the branch, since that would change behavior. But if the
+group or computer that you move leaves a lock behind, it can lose the value or lock of its own that
+was overruled. A move with `a` drops nothing.
 
 | Where | Keys |
 |-|-|
@@ -75,7 +76,13 @@ claims, which `stet prove` checks, say when they may write: see "The file" and "
 below.
 
 ## What's proved
-The proofs are about calls that return. They don't rule out a panic, or show that cleanup ends.
+Three limits apply to all of these rules:
+- **The keys and the screen are only tested.** That covers which command a key runs, on which row
+  and with what you typed, and which way to move `a` and `k` choose. It also covers all that's
+  shown, such as a preview's text, counts and order, and that `y` is offered at all.
+- **Keeping a value doesn't mean keeping its source.** "Not set" also counts as having no value, so
+  the export can gain or lose a row that says "not set".
+- The proofs don't rule out a crash, or show that cleanup ends.
 
 **Inheritance.** The highest lock above a computer decides its value. With no lock, the nearest
 value does. The source of a value is at or above the computer, and really holds that value.
@@ -83,98 +90,92 @@ value does. The source of a value is at or above the computer, and really holds 
 **The tree.** No group is ever inside itself, no two groups or computers have the same path, and no
 computer holds a lock. Which names are valid, and which count as the same, is only tested.
 
-**Cleanup** changes no computer's values, no lock, no value that a lock overrules, and nothing about
-the tree's shape or names. It gives no computer a new override. A group that had its own value ends
-with that value, held or inherited. That it lifts what it can is only tested. So is that a second
-cleanup finds nothing, which is what protects a group that has come to inherit its value.
-
-**Consolidating**, whichever settings are ticked, changes no computer's values, no lock, no value
-that a lock overrules, no value that a group holds, and nothing about the tree's shape or names. It
-adds nothing below a lock, and changes nothing outside the branch or in an unticked setting.
-- Nothing changes until `y` in the summary, with a setting ticked. That applies the very fleet that
-  the summary was just handed, as one step to undo. Every setting that it changes has a row.
-- The list that's made for a setting has just the changes that `y` makes to it if it's ticked. That
-  Enter and Space act on the selected row, and the rows' numbers and order and the totals, are only
-  tested.
-- That it leaves the fewest stored values, how ties are settled, and that a second run finds
-  nothing, are only tested. The test compares it with a search of every choice on small trees.
+**Cleanup and consolidating** change no computer's values, no lock, no value that a lock overrules,
+and nothing about the tree's shape or names. Either may change the value of a group that doesn't
+hold its own, and so what a computer that you add there will get.
+- Cleanup gives no computer a new override. A group that held a value ends that cleanup with the
+  same value, though it may now inherit it.
+- Consolidating leaves alone each value that a group holds, all that's outside the branch, and each
+  unticked setting. It adds nothing below a lock.
+- It's only tested that cleanup lifts what it can, and that consolidating leaves the fewest stored
+  values and how it settles ties. So is that running either again changes nothing.
 
 **Moves.**
-- A move puts the branch in the chosen group, and everything else stays in its own. Nothing is lost
-  or renamed.
-- A move that keeps behavior changes no value on any computer or group. It adds overrides only at
-  the top of the branch, and a setting that was locked for the moved group stays locked. That it
-  adds only those that it needs is only tested.
-- That move leaves no unlocked value in the branch that's the same as the destination's, and that
-  its holder would inherit anyway with no lock above it. It drops no other, except that a computer
-  which is moved out from under a lock may lose the value that the lock overruled. When it does is
-  only tested.
-- No move drops a lock, a value that's overruled after it, or anything outside the branch. One that
-  adopts changes no stored value.
-- If a lock refuses a move, each lock that's named is the winning one at the destination, and would
-  change a value in the branch. That it names all such locks is only tested.
+- A move puts the branch in the chosen group, and nothing else moves. No group or computer is lost
+  or renamed, and no stored value outside the branch changes.
+- A move that adopts changes no stored value at all.
+- A move that keeps behavior changes no value on any computer or group, and a setting that was
+  locked for the moved group stays locked.
+- That move adds or replaces values and locks only on the group or computer that you moved. That it
+  adds only what it needs, and replaces only what a lock overruled, is only tested.
+- It drops each unlocked value in the branch that's the same as the destination's, if its holder
+  would inherit the same without it and is under no lock.
+- It drops no lock, and no value that's overruled after the move. The only other value that it may
+  drop is one that a lock overruled on the computer that you moved. Just when is only tested.
+- If locks refuse a move, each one that's named wins at the destination, and would change a value in
+  the branch. That all such locks are named is only tested.
 - Otherwise a move fails only if it's of the top group, into a computer, into its own branch or onto
   a taken name, and the reason that it gives is true.
 
 **Previews.**
-- The rows for a move that adopts have every value that would change. The rows for a cleanup, or for
-  a move that keeps behavior, have every stored value or lock that would be added, replaced or
-  removed. Neither has any others.
-- While a preview is open, nothing changes until `y`. That applies the very fleet whose rows were
-  drawn, and those rows start from the present fleet. After a lock has refused a move, `y` does
-  nothing until you choose to adopt.
-- This stops where the rows are handed to the table. Their text on the screen, that none is
-  repeated, the counts above them, and that `y` is offered at all, are only tested.
+- While a preview is open, nothing changes until `y`. That applies exactly what was previewed, as
+  one step to undo.
+- A move that adopts has a row for every value that would change. A cleanup, or a move that keeps
+  behavior, has one for every stored value or lock that would be added, replaced or removed. There
+  are no other rows. That none is repeated is only tested.
+- A consolidation has a row for every setting that it would change. A setting's list has just the
+  changes that `y` makes to it if it's ticked.
+- `y` does nothing in that list, or while no setting is ticked. After a lock has refused a move, it
+  does nothing until you choose to adopt.
 
 **Commands.**
-- Setting, locking and inheriting change just that setting's entry on the selected group or
-  computer. So no other setting changes, and nothing outside that branch. Setting and locking are
-  refused below a lock, locking on a computer, and inheriting where there's no entry to drop. They
-  aren't refused otherwise.
+- Setting, locking and inheriting change just that setting, on the selected group or computer. So
+  nothing changes outside its branch.
+- You can't set or lock below a lock, lock on a computer, or inherit where there's no value to drop.
+  Those three commands aren't refused otherwise, once the setting has a name.
+- Which setting a typed name stands for is only tested.
 - Deleting removes just the selected branch. Deleting, adding and renaming change no value on
-  anything else that stays, and a renamed group or computer keeps its own.
-- Each of those, a move and a cleanup is one step to undo, and one that's refused changes neither
-  the fleet nor the steps. Undo gives back the very fleet from before, and redo the one from after.
-  The session's first fleet always stays within reach.
-- This starts where a command is called. That a key or a form calls the right one, on the right
-  row and with what was typed, is only tested.
+  anything that stays.
+- Each of these commands is one step to undo, and one that's refused changes nothing. Undo gives
+  back exactly the tree from before, and redo the one from after. You can always undo to the start
+  of the session.
 
 **The export** has a row for every computer, and for every setting that applies to it. Every column
-of those rows is true, and there's no other row but the header. This stops where the rows are handed
-to the CSV writer. The quoting, the marks on formulas, the notice about them, the order and that no
-row is repeated are only tested. With `--exact`, the rows go to the writer that adds no marks, and
-there's no byte-order mark.
+of those rows is true, and there's no other row but the header. With `--exact`, marks on formulas
+are turned off and there's no byte-order mark. Writing the rows as CSV is only tested, including the
+quoting, the marks and the notice about them, the order, and that no row is repeated.
 
 **The file.**
-- The list of nodes that's saved has exactly the fleet's paths, kinds, values and locks, and a fleet
-  that's read has exactly those of its list. The JSON between the two, and that a saved file is
-  accepted, are only tested.
-- Every change marks the fleet as unsaved, and only a save that succeeds clears that mark. When the
-  saves happen is only tested.
-- The tree's file is only written by a call that first compares it with contents that this session
-  opened or tried to save. The export and the rescue file are the only others that are written.
-- An export is only written after a comparison has found the tree's file missing, or with contents
-  that this session opened or tried to save.
+- Saving and opening keep every path, kind, value and lock. Writing and reading the JSON text is
+  only tested, and so is that a saved file can be opened again.
 - In a file that's accepted, every setting has a name, and no two are spellings of the same one.
-  Which spellings count as the same, and the message, are only tested.
+  Which spellings count as the same is only tested.
+- Every change marks the tree as unsaved, and a save only clears that mark if it succeeds. When the
+  saves happen is only tested.
+- A save first checks that the file's contents are this session's own. So does an export, which also
+  goes ahead if the file is missing. A rescue file gets the same check before it's replaced or
+  removed. Telling this session's contents from someone else's is only tested.
+- The export and the rescue file are the only other files that are written.
 
 **The rescue file.**
-- Whenever a save fails, the latest tree is handed to the rescue, which only reports success if a
-  file took that tree or already had it. That it succeeds wherever a file can be written, the file's
-  name, and when it's removed, are only tested.
-- It's only made by a call that refuses a name that's taken. It's only replaced or removed by a call
-  that first compares it with the contents on record. That the record has only what this session
-  wrote or tried to write is proved for an update, and only tested for a new file.
+- Whenever a save fails, the program tries to rescue the latest tree, and only says that it did if a
+  file took that tree or already had it. Work that was saved, and that someone else then overwrites
+  or removes, isn't rescued unless you make another change.
+- A new rescue file never takes a name that's in use.
+- That a rescue succeeds wherever a file can be written, the file's name, and when it's removed, are
+  only tested. Its permissions aren't covered, and it doesn't get the tree's.
 
 ## What's checked at run time
-- Each save makes that comparison, and is refused if the file differs. Sessions take turns at it,
-  but another program's write in the instant after the comparison could be lost.
+- Each save compares the file with what this session left there, and is refused if it differs.
+  Sessions take turns at it, but another program's write in the instant after the comparison could
+  be lost.
 - Each change to a rescue file makes the same comparison, with the same gap.
 - Each export checks that it wouldn't replace the tree's file, and that nobody else has changed that
   file. A change that comes while the export is being written doesn't stop it.
 
 ## What's only tested
 Besides what's named above:
+- Consolidating, against a search of every choice on small trees.
 - Generated sessions, typed into the real screen, against a plain model. Each preview's rows are
   read from the screen and compared with what `y` then does.
 - That long names and values can be read in full, and that values which differ by a hidden character
