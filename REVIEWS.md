@@ -83,3 +83,91 @@ Each of these was seen, and is as README.md or NOTES.md says or allows.
   changing to `Büro`, with nothing to tell them apart.
 - **Should undo have a limit?** 200 edits on 500 computers with 40 settings took about 530 MB.
 - The open question in NOTES.md stands.
+
+## 2027-01-07, at 8550f18
+A second look at the same code, where the review above didn't go. Two more bugs, and neither gives a
+computer a wrong value. I didn't try the four above again, and no code has changed since.
+
+### What I tried
+All of it was typed into the built program in a terminal, at 80 by 24 unless it says otherwise.
+- Cleanup on 1,146 random trees of up to 15 groups, with 1,500 settings each. No computer's value
+  changed, nor that of a group with its own, and a second cleanup never found anything.
+- The time that `c` takes on trees with hundreds of groups, which gave bug 1.
+- Files and folders that can't be written or read, with root's right to ignore modes taken from the
+  program. Saves, rescues and retries went as NOTES.md says, also through `..` and a linked folder,
+  and with file names that are very long or aren't UTF-8.
+- SIGTERM, SIGHUP and a closed terminal around the moment of a save, 174 times. Nothing was lost.
+  Ctrl-Z with a change unsaved, and then a changed file or a closed terminal, lost nothing either.
+- Files with a repeated or unknown key, a number for a value, a byte-order mark, UTF-16 or Latin-1.
+  Editing values that hold line breaks, control characters or 70,000 characters.
+- The mouse behind dialogs, keys typed ahead, and 22,800 random keys, clicks and resizes. Nothing
+  panicked, and each saved file opened again.
+
+### Bugs, worst first
+**1. Cleanup freezes the session for two minutes on 2,000 computers.**
+- Input: open the file that this prints, and type `c`. Each room repeats the top group's defaults,
+  and its two computers override them.
+
+      import json
+      def node(path, kind, value=None):
+          settings = {f"s{i}": value for i in range(40)} if value else {}
+          return {"path": path, "kind": kind, "settings": settings}
+      nodes, path = [node("A", "group", "std")], "A"
+      for name in ["Europe", "Berlin", "Campus"]:
+          path += "/" + name
+          nodes.append(node(path, "group"))
+      for r in range(1000):
+          nodes.append(node(f"{path}/room{r}", "group", "std"))
+          nodes += [node(f"{path}/room{r}/pc{c}", "computer", f"v{r}") for c in range(2)]
+      print(json.dumps({"nodes": nodes}))
+
+- Right: an answer within seconds. README.md tests this many computers and settings. `C` takes 0.1
+  seconds on this file, and `c` takes 0.3 if the same rooms are directly in A.
+- Seen: "Nothing to clean up" after 120 seconds. With 400 rooms, so 800 computers, it takes 11. With
+  just one group between A and the 1,000 rooms, it takes 41. Meanwhile nothing says that it's
+  working, and Ctrl-C doesn't stop it.
+- A change can be lost in that time. Type `a` and `new`, then Enter and `c` together, and close the
+  terminal ten seconds later. The computer is in neither the tree nor a rescue file.
+
+**2. A preview can show a changed value as the same text before and after.**
+- Input: open this file, and type `/pc`, Enter, `m`, `new` and Enter. New's value has two spaces
+  after `--server`, and Old's has one.
+
+      {"nodes": [{"path": "A", "kind": "group"},
+        {"path": "A/New", "kind": "group",
+          "settings": {"cmd": "C:\\Program Files\\Acme\\agent.exe --server  proxy.london"}},
+        {"path": "A/Old", "kind": "group",
+          "settings": {"cmd": "C:\\Program Files\\Acme\\agent.exe --server proxy.london"}},
+        {"path": "A/Old/pc", "kind": "computer"}]}
+
+- Right: she can see how they differ. README.md says that long values can be read in full, and that
+  values which differ by a hidden character look different.
+- Seen: it says "1 value changes", both cells are `C:\Program Files\…`, and the text below is:
+
+      A/Old/pc: cmd goes from C:\Program Files\Acme\agent.exe --server
+      proxy.london (from Old) to C:\Program Files\Acme\agent.exe --server
+      proxy.london (from New).
+
+- The settings panel also hides spaces where a line breaks. On a computer's setting `k`, 42 x's
+  followed by `yyyyyy` give the same screen with no space between them, with one and with two.
+
+### For the owner to decide
+Each of these was seen, and is as README.md or NOTES.md says or allows.
+- **Should a lock that a move copied go away when the branch moves back?** Fin locks `usb` to
+  `blocked`. Its Team moves out and back with `k`, and the second preview has no row. Fin then sets
+  `allowed` and unlocks it, but Team's computers stay locked to `blocked`. "Locks stay" asks for
+  this, yet it's the round trip that the ticket complains of.
+- **Should a move's preview say that a lock is left behind?** A computer adopts its way from a group
+  that locks `usb` to `blocked` into one that only inherits `blocked`. The preview says "No value
+  changes." and has no row, though the value can now be overridden.
+- **Should a paste with line breaks be kept, or warned of?** Each break becomes a space without a
+  word, so a certificate can't be entered as it is. One that came from the file keeps its breaks.
+- **Should Enter, Enter leave "not set" alone?** Accepting the untouched form stores an empty value,
+  which is a different one.
+- **Should the names of groups and computers show hidden characters, as values do?** `Lab`, and
+  `Lab` with a zero-width space, can be in one group. They look the same in the tree, the list of
+  destinations and the preview. A name can also be just that character.
+- **Should the export for spreadsheets mark values such as `007`, `1.10` and `1-2`?** They're
+  written bare, and a spreadsheet usually reads them as numbers or dates. I didn't open one.
+- **Should a refused file name the setting whose value isn't text?** For `"timeout": 15`, which a
+  script could easily write, it says only `"nodes[0].settings.*": must be a string`.
