@@ -1,10 +1,5 @@
 # Notes
 
-## Open questions
-- Should a move that keeps behavior drop a value that's the same as the destination's, but overrides
-  another inside the branch? Say that Team has `q`, its pc1 has `p`, and the destination has `p`. The
-  ticket says to drop each such value, but pc1 would then get `q`, which breaks rule 3. So it stays.
-
 ## Rules that must always hold
 1. The highest lock always wins. Without a lock, a computer takes the nearest value above it.
 2. Cleanup never changes the effective value on any computer.
@@ -54,6 +49,8 @@
 - That move then drops each value in the branch that's the same as the destination's, held or
   inherited, if its holder would inherit the same value without it, even from a group in the branch.
   "Not set" is the same as no value. Other repeats are left for cleanup.
+- A value stays if dropping it would change any value. So if Team has `q`, its pc1 has `p` and the
+  destination has `p`, pc1 keeps its `p`.
 - So if a computer leaves a lock for a group that supplies the locked value without a lock, its own
   overruled value is dropped, whatever it was, and no override takes its place.
 - That move's line counts the dropped values apart from the overrides, as in "Takes 3 overrides and
