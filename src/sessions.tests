@@ -1,7 +1,12 @@
 // These tests run whole sessions of the real main on a simulated machine.
+import file_details
+import io
+import system
 import tasks
 import extra/tui
-import server/scenarios { HostProcess, becomes_true, read_file, start_command, write_file }
+import server/scenarios {
+  HostProcess, becomes_true, main_host, read_file, start_command, write_file,
+}
 import ./document
 import ./helpers { describe, fleet_of }
 import ./main
@@ -18,9 +23,9 @@ fn press(session: HostProcess, keys: Str, expected: Str) {
   expect becomes_true(5s, () => screen(session).contains(expected))
 }
 
-fn start() -> HostProcess {
+fn start(top: Str = "All") -> HostProcess {
   session = start_command("office.json", has_terminal: true)
-  press(session, "", "All")
+  press(session, "", top)
   session
 }
 
@@ -154,5 +159,45 @@ test "a consolidation is saved, or else rescued" with scenarios {
     press(session, "y", "Consolidated")
     name = if is_theirs { "office.json.rescue-1" } else { "office.json" }
     expect becomes_true(1s, () => on_disk(name) == [". dns=a", "pc-1", "pc-2"])
+  })
+}
+
+fn mode_of(name: Str) -> Int? {
+  main_host().run_function(() => {
+    file_details.metadata(system.any_path(name), follow: true)?.mode catch e { panic("{e}") }
+  })
+}
+
+const example: [u8] = embed "../examples/office.json"
+
+test "the rescue file of a private tree is private too, and stays so" with scenarios {
+  scenarios.run(main.main, autostart: false, () => {
+    write_file("office.json", example)
+    main_host()
+      .run_function(() => file_details.chmod("office.json", 0o600) catch e { panic("{e}") })
+    (first, second) = (start("Acme"), start("Acme"))
+    press(first, "apc-1\r", "Added pc-1.")
+    expect becomes_true(1s, () => on_disk().has("pc-1"))
+
+    rescue = "office.json.rescue-1"
+    press(second, "apc-2\r", rescue)
+    expect mode_of(rescue) == 0o600
+    second.type_text("apc-3\r")
+    expect becomes_true(1s, () => on_disk(rescue).has("pc-3")) and mode_of(rescue) == 0o600
+    second.type_text("q")
+    expect second.wait_for_exit(5s) == 1 and on_disk(rescue).has("pc-2")
+    expect mode_of(rescue) == 0o600 and mode_of("office.json") == 0o600
+  })
+}
+
+test "a rescue file in the working folder is private, even if the tree isn't" with scenarios {
+  scenarios.run(main.main, autostart: false, () => {
+    write_file("data/office.json", example)
+    main_host().run_function(() => file_details.chmod("data", 0o700) catch e { panic("{e}") })
+    session = start_command("data/office.json", has_terminal: true)
+    press(session, "", "Acme")
+    main_host().run_function(() => io.rename("data", "renamed") catch e { panic("{e}") })
+    press(session, "apc-1\r", "Your work is in ./office.json.rescue-1")
+    expect mode_of("office.json.rescue-1") == 0o600 and mode_of("renamed/office.json") == 0o644
   })
 }
