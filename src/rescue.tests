@@ -67,3 +67,45 @@ test "whatever the disk does, a rescue that's reported is real, and no file is f
   rescue.remove()
   expect rescue_names().is_empty()
 }
+
+// Returns the mode of each file that holds the text, even the hidden draft of an unfinished write.
+fn modes_of(text: Str) -> List<Int> {
+  Fs.files.keys()
+    .filter(name => Fs.files[name].contains(text))
+    .filter_map(name => file_details.metadata(system.any_path(name), follow: true)?.mode)
+}
+
+type Mishap = nothing | removed | opened_to_others | folder_protected | working_folder_protected
+
+test "at every moment, the work that's being rescued is for its owner alone" {
+  Fs.default_umask = each(0, 0o022)
+  io.make_folders("data")
+  var rescue = Rescue.new()
+  _ = rescue.save("data/office.json", fleet_of(["pc-old"]))
+  match each(Mishap.all) {
+    :nothing => {}
+    :removed => io.remove("data/office.json.rescue-1")
+    :opened_to_others => file_details.chmod("data/office.json.rescue-1", each(0o644, 0o660))
+    :folder_protected => file_details.chmod("data", 0o555)
+    :working_folder_protected => file_details.chmod(".", 0o555)
+  }
+
+  // The disk keeps a copy of itself from just before one of its changes.
+  changes_before = Fs.changes_tried
+  Fs.snapshot_at = each(0..20)
+  expect rescue.save("data/office.json", fleet_of(["pc-new"])) is :rescued(_)
+  expect Fs.changes_tried - changes_before < 20 and modes_of("pc-new") == [0o600]
+  if Fs.has_snapshot() {
+    with Fs, Disk, FileInfo, FileControl = Fs.at_snapshot() {
+      expect modes_of("pc-new").all(mode => mode == 0o600)
+    }
+  }
+}
+
+test "work is still rescued on a disk that keeps no modes" {
+  Fs.fixed_mode = 0o755
+  var rescue = Rescue.new()
+  for name in ["pc-1", "pc-2"] {
+    expect rescued_to(rescue.save("office.json", fleet_of([name]))) == "./office.json.rescue-1"
+  }
+}
