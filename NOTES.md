@@ -21,6 +21,7 @@
 14. A move's preview lists every value that it drops, and `y` applies exactly what it showed.
 15. A move never drops a lock, a value that's overruled after it, or anything outside the moved
     branch. A move that adopts drops nothing.
+16. Nobody but its owner can read a rescue file, from the moment that it exists.
 
 ## Other rules
 - There's one top group, which can be renamed but not moved or deleted.
@@ -79,6 +80,8 @@
   removes it.
 - A rescue file's name is the tree's with `.rescue-N` added, where N is the lowest free number
   from 1. It's beside the tree, or in the working folder if that can't be written.
+- A rescue file has mode 600, whatever the tree's. If that's changed, it's set again before more
+  work goes in. A disk that keeps no modes, such as FAT, still takes a rescue, by rule 9.
 - A session keeps one rescue file. If that can no longer be written, one in the other folder takes
   over, and the old one is removed if it can be. If someone else changes or removes it, the session
   makes another. A file counts as the session's for as long as it has the bytes that it was given.

@@ -11,10 +11,11 @@ a few computers differ.
     cp examples/office.json tmp/office.json
     tmp/main tmp/office.json
 
-A file that doesn't exist yet starts an empty tree. Each change is saved as you make it. If that
-fails, your tree goes to a rescue file such as office.json.rescue-1, which the warning names. It
-opens like any tree, and is removed once a save succeeds. If someone else changes the file, a
-warning tells you to reopen it, and the export is refused.
+A file that doesn't exist yet starts an empty tree. Each change is saved as you make it, and the
+file keeps its permissions. If that fails, your tree goes to a rescue file such as
+office.json.rescue-1, which the warning names. Only you can read it, unless its disk keeps no
+permissions. It opens like any tree, and is removed once a save succeeds. If someone else changes
+the file, a warning tells you to reopen it, and the export is refused.
 
 To try a move, type `/design` and Enter, then `m`, `london` and Enter. The preview lists the 12
 values that would change if Design adopted its new surroundings. Press `k` to see the 3 overrides
@@ -46,7 +47,8 @@ The number beside a name counts its own values, and is yellow if one of them is 
 folder, or to the file that `--export-to` names, and replaces what was there. It's meant for a
 spreadsheet, so text that could run as a formula gets a ' before it, even inside a value, and
 the notice says if any did. For a script, start the program with `--exact`, which leaves out those
-marks and the byte-order mark.
+marks and the byte-order mark. The export doesn't take the tree's permissions: a new one gets those
+of any new file, so others may be able to read it even if the tree is private.
 
 The tree's file is JSON that lists each group and computer by its path, so a script can write it
 from an inventory. See examples/office.json. A value is text, or null for "not set". A file is
@@ -161,15 +163,17 @@ quoting, the marks and the notice about them, the order, and that no row is repe
 - Whenever a save fails, the program tries to rescue the latest tree, and only says that it did if a
   file took that tree or already had it. Work that was saved, and that someone else then overwrites
   or removes, isn't rescued unless you make another change.
-- A new rescue file never takes a name that's in use.
+- A new rescue file is only written if its name is free, and is created with mode 600. That it has
+  that mode at every moment from then on is only tested.
 - That a rescue succeeds wherever a file can be written, the file's name, and when it's removed, are
-  only tested. Its permissions aren't covered, and it doesn't get the tree's.
+  only tested.
 
 ## What's checked at run time
 - Each save compares the file with what this session left there, and is refused if it differs.
   Sessions take turns at it, but another program's write in the instant after the comparison could
   be lost.
-- Each change to a rescue file makes the same comparison, with the same gap.
+- Each change to a rescue file makes the same comparison, with the same gap. Making a new one only
+  has that gap in a folder that you can write but can't list.
 - Each export checks that it wouldn't replace the tree's file, and that nobody else has changed that
   file. A change that comes while the export is being written doesn't stop it.
 

@@ -1,8 +1,44 @@
 // The file that holds a session's tree while the tree's own file can't be saved.
 import file_changes { Snapshot }
+import file_details
 import io
 import ./document
 import ./fleet { Fleet }
+
+// A tree may hold passwords, so only its owner may read a copy that she never asked for.
+const private_mode = 0o600
+
+// Fails with :exists or :changed if the name is taken, and with :busy if another session is taking
+// it.
+fn save_new_private(path: Path, bytes: [u8]) {
+  claim never uses files except [
+    file_details.with_parent,
+    io.Folder.save_new,
+    Snapshot.replace_if_unchanged,
+  ]
+  claim before io.Folder.save_new(_, _, saved, mode, _) { saved == bytes and mode == 0o600 }
+  claim before Snapshot.replace_if_unchanged(expected, to, saved, mode) {
+    expected.bytes is none and to == path and saved == bytes and mode == 0o600
+  }
+
+  claim if succeeds {
+    io.Folder.save_new returned _ or Snapshot.replace_if_unchanged returned _
+  }
+
+  file_details.with_parent(path, (folder, name) => {
+    folder.save_new(name, bytes, mode: private_mode)
+  }) catch io.Error { reason: :denied, .. } {
+    // This works in a folder that can't be listed, but checks the name and takes it in two steps.
+    Snapshot { bytes: none }.replace_if_unchanged(path, bytes, mode: private_mode)
+  }
+}
+
+// A disk that keeps no modes refuses this, but the work still has to be rescued.
+fn make_private(path: Path) {
+  claim never uses files except [file_details.chmod]
+
+  file_details.chmod(path, private_mode) catch io.Error { reason: :denied | :unsupported, .. } {}
+}
 
 // `versions` has what this session last wrote there. After a write that failed, it has both the old
 // contents and the new, since the file may hold either.
@@ -23,10 +59,12 @@ fn RescueFile.read(self) -> Snapshot? {
 
 // Returns false if the file is no longer this session's.
 fn RescueFile.update(edit self, text: Frozen<Text>) -> Bool {
-  claim never uses files except [file_changes.snapshot, Snapshot.replace_if_unchanged]
+  claim never uses files except [file_changes.snapshot, make_private, Snapshot.replace_if_unchanged]
   claim before Snapshot.replace_if_unchanged(expected, to, bytes, _) {
     to == (old self).path and (old self).is_own(expected) and bytes == text.value.bytes
   }
+
+  claim before Snapshot.replace_if_unchanged(_, to, _, _) { make_private(to) returned _ }
 
   // Nobody else's contents are ever taken for this session's.
   claim every version in @versions { (old @versions).has(version) or version == text }
@@ -41,6 +79,7 @@ fn RescueFile.update(edit self, text: Frozen<Text>) -> Bool {
   found = @read() else return false
   @versions.retain(version => found.bytes is some(bytes) and version.value.bytes == bytes)
   if not @versions.has(text) {
+    make_private(@path)  // The new contents get the file's mode, which may have been changed.
     @versions.push(text)
     found.replace_if_unchanged(@path, text.value)
   }
@@ -80,8 +119,8 @@ pub fn Rescue.new() -> Rescue { Rescue {} }
 // Puts the fleet in the session's rescue file, which is made or moved if it has to be.
 pub fn Rescue.save(edit self, tree_path: Path, fleet: Fleet) -> Outcome {
   // A file is only made under a free name, and only replaced or removed while it's this session's.
-  claim never uses files except [files.read, io.save_new, RescueFile.update, RescueFile.remove]
-  claim before io.save_new(to, bytes, _) {
+  claim never uses files except [files.read, save_new_private, RescueFile.update, RescueFile.remove]
+  claim before save_new_private(to, bytes) {
     last Folder.rescue_path(_, beside, _) returned path
       and beside == tree_path
       and to == path
@@ -89,7 +128,9 @@ pub fn Rescue.save(edit self, tree_path: Path, fleet: Fleet) -> Outcome {
   }
 
   claim before RescueFile.update(_, text) { text.value == document.encode(fleet) }
-  claim if result is :rescued(_) { io.save_new returned _ or RescueFile.update returned true }
+  claim if result is :rescued(_) {
+    save_new_private returned _ or RescueFile.update returned true
+  }
 
   text = Frozen.of(document.encode(fleet))
   path = @save_in(@folder, tree_path, text) catch e {
@@ -117,7 +158,10 @@ fn Rescue.save_in(edit self, folder: Folder, tree_path: Path, text: Frozen<Text>
 
     // This comes first, since a write that fails may still have made the file.
     @files[folder] = RescueFile { path, versions: [text] }
-    io.save_new(path, text.value) catch io.Error { reason: :exists, .. } { continue }
+    save_new_private(path, text.value) catch io.Error { reason: :exists | :changed | :busy, .. } {
+      continue
+    }
+
     return path
   }
 }

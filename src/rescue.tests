@@ -109,3 +109,12 @@ test "work is still rescued on a disk that keeps no modes" {
     expect rescued_to(rescue.save("office.json", fleet_of([name]))) == "./office.json.rescue-1"
   }
 }
+
+test "a folder that can be written but not listed takes a private rescue file" {
+  io.make_folders("data")
+  file_details.chmod("data", 0o300)
+  var rescue = Rescue.new()
+  expect rescued_to(rescue.save("data/office.json", fleet_of(["pc-1"])))
+    == "data/office.json.rescue-1"
+  expect modes_of("pc-1") == [0o600]
+}
