@@ -2,7 +2,8 @@
 // computers and moves a branch, and checks that the export has the same values afterward. Then it
 // changes the file, and checks that that's noticed and that the work is rescued. The file isn't in
 // the working folder, so this also tries the limits in package.stet. A second session times
-// the consolidation of an inventory of the same size. In a third, a move drops 80,000 values.
+// the consolidation of an inventory of the same size. In a third, a move drops 80,000 values. The
+// rest time cleanup on trees with 1,000 groups.
 import csv
 import exec
 import io
@@ -81,6 +82,30 @@ fn repetitive_fleet() -> Text {
   }
 
   "\{\"nodes\":[{nodes.join(",")}]}"
+}
+
+const room_count = 1000
+
+fn all_settings(value: Str) -> List<Text> {
+  List.filled_by(setting_count, n => "\"s{n}\":\"{value}\"")
+}
+
+// Each room repeats A's values from three levels down, and both of its computers override them.
+fn campus(more_nodes: [Text]) -> Text {
+  var nodes: List<Text> = [node("A", "group", all_settings("std"))], path = "A"
+  for name in ["Europe", "Berlin", "Campus"] {
+    path.add("/{name}")
+    nodes.push(node(path, "group", []))
+  }
+
+  for room in 0..room_count {
+    nodes.push(node("{path}/room{room}", "group", all_settings("std")))
+    for desk in 0..2 {
+      nodes.push(node("{path}/room{room}/pc{desk}", "computer", all_settings("v{room}")))
+    }
+  }
+
+  "\{\"nodes\":[{(nodes + more_nodes).join(",")}]}"
 }
 
 // Returns each row's computer, setting and value, without the groups that the computer is in.
@@ -199,8 +224,48 @@ fn move_and_drop() {
   }
 }
 
+// Like `press`, for keys that end in c.
+fn time_cleanup(terminal: net.Conn, edit screen: tui.Pane, keys: Str, text: Str) {
+  started = Clock.monotonic()
+  press(terminal, edit screen, keys, text)
+  elapsed = Clock.monotonic() - started
+  if elapsed > 5s { panic("cleanup took {elapsed}") }
+}
+
+fn add_and_clean_up_campus() {
+  child = start(campus([]))
+  terminal = Exec.stream(child, :input) else panic("it has no terminal")
+  var screen = tui.Pane.new(80, 24, 0)
+  press(terminal, edit screen, "", "▾ A")
+  time_cleanup(terminal, edit screen, "c", "Nothing to clean up")
+  press(terminal, edit screen, "anew", "New computer")
+  time_cleanup(terminal, edit screen, "\rc", "Nothing to clean up")
+
+  // The computer is saved with no other key, so closing the terminal wouldn't lose it.
+  deadline = Clock.monotonic() + 5s
+  while not io.read_text("data/office.json").contains("\"A/new\"") {
+    if Clock.monotonic() > deadline { panic("the new computer wasn't saved") }
+    _ = tasks.sleep(100ms)
+  }
+
+  quit(child, terminal)
+}
+
+fn clean_up_spare() {
+  child = start(campus([node("A/spare", "computer", [`"s0":"std"`])]))
+  terminal = Exec.stream(child, :input) else panic("it has no terminal")
+  var screen = tui.Pane.new(80, 24, 0)
+  press(terminal, edit screen, "", "▾ A")
+  time_cleanup(terminal, edit screen, "c", "from 120,041 stored values to 120,040.")
+  press(terminal, edit screen, "", "A/spare: s0 goes from std to (inherited).")
+  press(terminal, edit screen, "y", "Cleaned up")
+  quit(child, terminal)
+}
+
 fn main() {
   clean_up_and_move()
   consolidate()
   move_and_drop()
+  add_and_clean_up_campus()
+  clean_up_spare()
 }
