@@ -1,3 +1,5 @@
+import random
+import ./tree { Kind, root }
 import ./helpers { Setting, Sprout, Value, describe, fleet_of, grow, lineage, model_value }
 
 fn clean(lines: [Text]) -> List<Text> { describe(cleaned(fleet_of(lines))) }
@@ -151,4 +153,115 @@ test "a group that had its own value keeps it, and a second cleanup finds nothin
     expect after.entry_count() < before.entry_count() or describe(after) == describe(before)
     expect describe(cleaned(after)) == describe(after)
   }
+}
+
+// A slow model of cleanup, which searches the tree afresh for each thing that it needs to know.
+type Model { start: Fleet, fleet: Fleet, setting: Text }
+
+fn Model.entry(self, id: Id) -> Entry? { @fleet.entry(id, @setting) }
+
+// Returns each id in the group's branch, with the entries from there up to just below the group.
+fn Model.ways(self, group: Id) -> List<(Id, List<Entry>)> {
+  @fleet.tree.nodes.keys().filter_map(id => {
+    line = lineage(@fleet, id)
+    (id, line[..try line.find(group)].filter_map(step => @entry(step)))
+  })
+}
+
+fn Model.overrides(self, group: Id) -> List<(Id, Entry)> {
+  @ways(group).filter_map(((id, way)) => {
+    own = try @entry(id)
+    if way == [own] and not own.is_locked { (id, own) } else { none }
+  })
+}
+
+fn Model.will_be_inherited(self, group: Id, entry: Entry) -> Bool {
+  @ways(group).any(((id, way)) => @fleet.tree.is_computer(id) and way.all(met => met == entry))
+}
+
+fn Model.is_shield(self, holder: Id, source: Id?) -> Bool {
+  own = @entry(holder) else return false
+  var exposed = List<Entry>()
+  for id in lineage(@fleet, holder) {
+    is_closed = id == source or (id != holder and @entry(id) is not none)
+    if is_closed or @will_be_inherited(id, own) { break }
+    exposed = @overrides(holder).map(((_, entry)) => entry)
+    if id != holder { exposed.append(@overrides(id).map(((_, entry)) => entry)) }
+  }
+
+  exposed.any(entry => entry != own and exposed.count(other => other == entry) >= 2)
+}
+
+fn Model.drop_if_repeat(edit self, id: Id) {
+  above = @fleet.inherited(id, @setting)
+  if @entry(id) == Entry { value: above.value } and not (above.is_locked or @is_shield(id, none)) {
+    @fleet.clear(id, @setting)
+  }
+}
+
+fn Model.lift(edit self, group: Id) {
+  current = @fleet.effective(group, @setting)
+  followers = @ways(group).filter(((_, way)) => way.is_empty()).map(((id, _)) => id)
+  if current.is_locked or followers.any(id => @fleet.tree.is_computer(id)) { return }
+
+  is_fixed = followers.any(id => @start.entry(id, @setting) is not none)
+  var droppable = Map<Entry, List<Id>>()
+  for (id, entry) in @overrides(group) {
+    edit ids = droppable.get_or_insert(entry, [])
+    if not @is_shield(id, group) { ids.push(id) }
+  }
+
+  droppable.retain((entry, ids) => ids.size >= 2 and (entry.value == current.value or not is_fixed))
+  choices = droppable.keys()
+  best = choices.max_by(entry => (droppable[entry].size, entry.value == current.value)) else return
+  @fleet.put(group, @setting, best)
+  for id in droppable[best] { @drop_if_repeat(id) }
+}
+
+fn model_cleaned(fleet: Fleet) -> Fleet {
+  var model = Model { start: fleet, fleet, setting: "" }
+  loop {
+    count = model.fleet.entry_count()
+    for setting in fleet.settings() {
+      model.setting = setting
+      for id in reverse fleet.tree.outline() {
+        if not fleet.tree.is_computer(id) { model.lift(id) }
+      }
+
+      for id in fleet.tree.nodes.keys() { model.drop_if_repeat(id) }
+    }
+
+    if model.fleet.entry_count() == count { return model.fleet }
+  }
+}
+
+// Returns a tree that may be deep, in which groups often repeat a value that computers override.
+fn tangled(seed: Int) -> Fleet {
+  var rng = random.new(seed), fleet = Fleet.new("Acme"), groups: List<Id> = [root]
+  for n in 0..4 + rng.below(20) {
+    kind: Kind = if rng.below(2) == 0 { :group } else { :computer }
+    parent = groups[max(rng.below(groups.size), rng.below(groups.size))]
+    id = fleet.add(parent, "n{n}", kind)
+    if kind is :group { groups.push(id) }
+  }
+
+  for setting in ["dns", "usb", "vpn"] {
+    for id in fleet.tree.outline() {
+      is_group = groups.has(id)
+      if rng.below(if is_group { 2 } else { 10 }) == 0 { continue }
+      value = rng.below(if is_group and rng.below(2) == 0 { 1 } else { 4 })
+      fleet.put(id, setting, Entry {
+        value: if value == 3 { none } else { "{value}" },
+        is_locked: is_group and rng.below(15) == 0,
+      })
+    }
+  }
+
+  fleet
+}
+
+test "cleanup gives just what the slow model does" {
+  set_time_limit(120s)
+  fleet = tangled(each(0..1500))
+  expect describe(cleaned(fleet)) == describe(model_cleaned(fleet))
 }

@@ -8,6 +8,7 @@ import csv
 import exec
 import io
 import net
+import random
 import settings
 import tasks
 import extra/tui
@@ -106,6 +107,66 @@ fn campus(more_nodes: [Text]) -> Text {
   }
 
   "\{\"nodes\":[{(nodes + more_nodes).join(",")}]}"
+}
+
+// Where the groups are: side by side at the bottom of one chain, in many chains, or anywhere.
+type Layout = wide | chains | bushy
+
+// What they hold: the top's value, which their computers override in pairs or each in its own way,
+// or nothing at all, or one of a few values that's drawn for each setting.
+type Filling = pairs | singles | bare_groups | drawn
+
+// The top group is at level 0, and a computer is one below its group.
+const max_level = 10
+
+fn drawn_settings(edit rng: random.Rng, unset_count: Int) -> List<Text> {
+  var values = List<Text>()
+  for n in 0..setting_count {
+    if rng.below(4) >= unset_count { values.push("\"s{n}\":\"{rng.below(3)}\"") }
+  }
+
+  values
+}
+
+// Returns a tree of 1,000 groups and 2,000 computers. Those are in the groups with no subgroups.
+fn shaped_fleet(layout: Layout, filling: Filling) -> Text {
+  var rng = random.new(1), groups: List<Text> = ["A"], parents = Set<Text>()
+  var nodes: List<Text> = [node("A", "group", all_settings("std"))]
+  for n in 1..room_count {
+    open = groups.filter(path => path.count("/") < max_level - 1)
+    parent: Text = match layout {
+      :wide => open[open.size - 1]
+      :chains => if open.has(groups[n - 1]) { groups[n - 1] } else { "A" }
+      :bushy => open[rng.below(open.size)]
+    }
+
+    parents.add(parent)
+    groups.push("{parent}/g{n}")
+  }
+
+  for path in groups[1..] {
+    values: List<Text> = match filling {
+      :pairs | :singles if not parents.has(path) => all_settings("std")
+      :drawn => drawn_settings(edit rng, 2)
+      else => []
+    }
+
+    nodes.push(node(path, "group", values))
+  }
+
+  rooms = groups.filter(path => not parents.has(path))
+  for n in 0..2 * room_count {
+    room = n % rooms.size
+    values = match filling {
+      :pairs | :bare_groups => all_settings("v{room}")
+      :singles => all_settings("v{n}")
+      :drawn => drawn_settings(edit rng, 0)
+    }
+
+    nodes.push(node("{rooms[room]}/pc{n}", "computer", values))
+  }
+
+  "\{\"nodes\":[{nodes.join(",")}]}"
 }
 
 // Returns each row's computer, setting and value, without the groups that the computer is in.
@@ -262,10 +323,29 @@ fn clean_up_spare() {
   quit(child, terminal)
 }
 
+fn clean_up_shape(layout: Layout, filling: Filling) {
+  Log.line("cleaning up {layout.name} with {filling.name}")
+  child = start(shaped_fleet(layout, filling))
+  terminal = Exec.stream(child, :input) else panic("it has no terminal")
+  var screen = tui.Pane.new(80, 24, 0)
+  press(terminal, edit screen, "", "▾ A")
+  if filling is :pairs {
+    time_cleanup(terminal, edit screen, "c", "Nothing to clean up")
+  } else {
+    time_cleanup(terminal, edit screen, "c", "No computer's settings change.")
+    press(terminal, edit screen, "y", "Cleaned up")
+  }
+
+  quit(child, terminal)
+}
+
 fn main() {
   clean_up_and_move()
   consolidate()
   move_and_drop()
   add_and_clean_up_campus()
   clean_up_spare()
+  for layout in Layout.all {
+    for filling in Filling.all { clean_up_shape(layout, filling) }
+  }
 }
