@@ -66,6 +66,8 @@
 - A group that has its own value, even "not set", ends a cleanup with that value, held or inherited,
   and a second cleanup finds nothing to do. So a group goes on holding a value that it could inherit
   if, without that, it would lie open to another value that two or more overrides share.
+- `c` answers within five seconds on 2,000 computers with 40 settings, in up to 1,000 groups and
+  ten levels.
 - Of equally small consolidations, the one that gives values to the fewest groups is taken, so a
   setting that can't shrink is left alone. Other ties are settled from the top down: a group takes
   no value if that's as good, else "not set", else the value that's first by Unicode code points.

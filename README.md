@@ -179,6 +179,7 @@ quoting, the marks and the notice about them, the order, and that no row is repe
 
 ## What's only tested
 Besides what's named above:
+- Cleanup, against a slow model on small trees.
 - Consolidating, against a search of every choice on small trees.
 - Generated sessions, typed into the real screen, against a plain model. Each preview's rows are
   read from the screen and compared with what `y` then does.
@@ -191,4 +192,5 @@ Besides what's named above:
   the tree's file or the rescue file. They check the files, the warnings and the export after each
   event, and the exit code at the end.
 - The built program, on 2,000 computers with 40 settings each, where `C` has to open within two
-  seconds, and one move drops all 80,000 values.
+  seconds, and one move drops all 80,000 values. `c` has to answer within five, on 14 trees of about
+  1,000 groups and up to ten levels.

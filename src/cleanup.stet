@@ -4,6 +4,7 @@
 // the values that they overrule, are left alone.
 part proofs/cleanup
 
+import ./census { Census }
 import ./fleet { Entry, Fleet, drop_changes_no_value, locks, resolved, same_entries_except }
 import ./tree { Id }
 
@@ -46,30 +47,44 @@ pub fn cleaned(fleet: Fleet) -> Fleet {
   claim is_equivalent(fleet, result)
 
   start = Start.new(fleet)
-
-  // Dropping a group's entry can show that the values below it repeat others, so this goes on until
-  // a round finds nothing.
+  outline = fleet.tree.outline()
+  blank = Census.new(fleet.tree)
   var tidy = copy fleet
-  loop {
-    count = tidy.entry_count()
-    lift_all(start, edit tidy)
-    for setting in tidy.settings() {
-      drop_repeats(start, edit tidy, tidy.tree.nodes.keys(), setting)
+  for setting in fleet.settings() {
+    // The outline has each group before its members, which is the order that `recount` needs.
+    var census = copy blank
+    for id in outline {
+      if tidy.entry(id, setting) is not none { census.recount(tidy, id, setting, none) }
     }
 
-    if tidy.entry_count() == count { return tidy }
+    clean_setting(start, edit tidy, edit census, outline, setting)
   }
+
+  tidy
 }
 
-// Takes the members of a group before the group, so that a value can rise by several levels.
-fn lift_all(start: Start, edit fleet: Fleet) {
+fn clean_setting(
+  start: Start,
+  edit fleet: Fleet,
+  edit census: Census,
+  outline: [Id],
+  setting: Str,
+) {
   proved require is_equivalent(start.fleet, fleet)
   claim is_equivalent(start.fleet, fleet)
 
-  settings = fleet.settings()
-  for group in reverse fleet.tree.outline() {
-    if fleet.tree.is_computer(group) { continue }
-    for setting in settings { lift(start, edit fleet, group, setting) }
+  // Dropping a group's entry can show that the values below it repeat others, so this goes on until
+  // a round finds nothing.
+  loop {
+    count = census.entry_count
+
+    // The members of a group come before the group, so that a value can rise by several levels.
+    for id in reverse outline {
+      if not fleet.tree.is_computer(id) { lift(start, edit fleet, edit census, id, setting) }
+    }
+
+    drop_repeats(start, edit fleet, edit census, fleet.tree.nodes.keys(), setting)
+    if census.entry_count == count { return }
   }
 }
 
@@ -94,11 +109,14 @@ fn is_following(fleet: Fleet, id: Id, group: Id, setting: Str) -> Bool {
 }
 
 // Moves the value that's most repeated below `group` into it, unless a computer would notice.
-fn lift(start: Start, edit fleet: Fleet, group: Id, setting: Str) {
+fn lift(start: Start, edit fleet: Fleet, edit census: Census, group: Id, setting: Str) {
   proved require is_equivalent(start.fleet, fleet) and not fleet.tree.is_computer(group)
   claim is_equivalent(start.fleet, fleet)
 
-  if fleet.effective(group, setting).is_locked { return }
+  if census.groups[group].repeated.is_empty() or fleet.effective(group, setting).is_locked {
+    return
+  }
+
   branch = start.branches[group]
   if branch.any(id => fleet.tree.is_computer(id) and is_following(fleet, id, group, setting)) {
     return
@@ -109,9 +127,11 @@ fn lift(start: Start, edit fleet: Fleet, group: Id, setting: Str) {
     id => start.fleet.entry(id, setting) is not none and is_following(fleet, id, group, setting)
   )
 
-  (entry, holders) = most_repeated(start, fleet, group, setting, is_fixed) else return
+  (entry, holders) = most_repeated(start, fleet, census, group, setting, is_fixed) else return
 
+  was = fleet.entry(group, setting)
   fleet.put(group, setting, Entry { value: entry.value })
+  census.recount(fleet, group, setting, was)
   prove every id: Id, name: Text { is_equivalent_at(start.fleet, fleet, id, name) } by {
     lift_reaches_only_followers(old fleet, fleet, group, setting, id, name)
     prove is_equivalent_at(start.fleet, old fleet, id, name)
@@ -128,7 +148,7 @@ fn lift(start: Start, edit fleet: Fleet, group: Id, setting: Str) {
       or resolved(fleet, group, setting).value == resolved(old fleet, group, setting).value
   }
 
-  drop_repeats(start, edit fleet, holders, setting)
+  drop_repeats(start, edit fleet, edit census, holders, setting)
 }
 
 // Returns the unlocked entries that directly override `group`, each with the ids that have it.
@@ -150,6 +170,7 @@ fn overrides(start: Start, fleet: Fleet, group: Id, setting: Str) -> Map<Entry, 
 fn most_repeated(
   start: Start,
   fleet: Fleet,
+  census: Census,
   group: Id,
   setting: Str,
   is_fixed: Bool,
@@ -159,8 +180,9 @@ fn most_repeated(
   }
 
   current = fleet.effective(group, setting).value
-  droppable = overrides(start, fleet, group, setting)
-    .map((entry, ids) => (entry, ids.filter(id => not is_shield(start, fleet, id, setting, group))))
+  droppable = overrides(start, fleet, group, setting).map(
+    (entry, ids) => (entry, ids.filter(id => not is_shield(fleet, census, id, setting, group)))
+  )
   repeated =
     droppable.filter(((entry, ids)) => ids.size >= 2 and (entry.value == current or not is_fixed))
   repeated.max_by(((entry, ids)) => (ids.size, entry.value == current))
@@ -169,63 +191,49 @@ fn most_repeated(
 // Says that without `holder`'s entry, another value could be lifted into it, or into a group that
 // it would inherit through. The next cleanup couldn't tell that it once had its own, so the entry
 // has to stay. `source` is a group above it that's about to get the same value.
-fn is_shield(start: Start, fleet: Fleet, holder: Id, setting: Str, source: Id? = none) -> Bool {
+fn is_shield(fleet: Fleet, census: Census, holder: Id, setting: Str, source: Id? = none) -> Bool {
   own = fleet.entry(holder, setting) else return false
-  if fleet.tree.is_computer(holder) or will_be_inherited(start, fleet, holder, setting, own) {
-    return false
-  }
+
+  // Before the round ends, an heir will inherit from its group, which closes that to any lift.
+  if fleet.tree.is_computer(holder) or census.groups[holder].has_heir(own) { return false }
 
   // The highest group that's open to a lift would see every override that a lower one would.
   var top = holder
   while fleet.tree.parent(top) is some(parent)
       and parent != source
       and fleet.entry(parent, setting) is none
-      and not will_be_inherited(start, fleet, parent, setting, own) {
+      and not census.groups[parent].has_heir(own) {
     top = parent
   }
 
-  var exposed = overrides(start, fleet, holder, setting)
-  if top != holder {
-    for entry, ids in overrides(start, fleet, top, setting) {
-      exposed.get_or_insert(entry, []).extend(ids)
-    }
-  }
-
-  exposed.any((entry, ids) => ids.size >= 2 and entry != own)
-}
-
-// Says that a computer will inherit from `group` once the repeats of `entry` below it are dropped.
-// That happens before the round ends, and nothing can be lifted into the group afterward.
-fn will_be_inherited(start: Start, fleet: Fleet, group: Id, setting: Str, entry: Entry) -> Bool {
-  start.branches[group].any(member => {
-    if not fleet.tree.is_computer(member) { return false }
-    var id = member
-    while id != group and (fleet.entry(id, setting) else entry) == entry {
-      id = fleet.tree.parent(id) else panic("it's below the group")
-    }
-
-    id == group
-  })
+  // Two overrides of a value could be below the holder, beside it, or one in each place.
+  below = census.groups[holder]
+  beside = census.groups[top]
+  below.repeated.any(entry => entry != own)
+    or (top != holder
+      and (beside.repeated.any(entry => entry != own)
+        or below.overrides.any((entry, _) => entry != own and beside.overrides.has(entry))))
 }
 
 // Drops each of these ids' entries that only repeats the value that it would inherit.
-fn drop_repeats(start: Start, edit fleet: Fleet, ids: [Id], setting: Str) {
+fn drop_repeats(start: Start, edit fleet: Fleet, edit census: Census, ids: [Id], setting: Str) {
   proved require is_equivalent(start.fleet, fleet)
   claim is_equivalent(start.fleet, fleet)
 
-  for id in ids { drop_if_repeat(start, edit fleet, id, setting) }
+  for id in ids { drop_if_repeat(start, edit fleet, edit census, id, setting) }
 }
 
-fn drop_if_repeat(start: Start, edit fleet: Fleet, holder: Id, setting: Str) {
+fn drop_if_repeat(start: Start, edit fleet: Fleet, edit census: Census, holder: Id, setting: Str) {
   proved require is_equivalent(start.fleet, fleet)
   claim is_equivalent(start.fleet, fleet)
 
   own = fleet.entry(holder, setting) else return
   above = fleet.inherited(holder, setting)
   if own.is_locked or above.is_locked or own.value != above.value { return }
-  if is_shield(start, fleet, holder, setting) { return }
+  if is_shield(fleet, census, holder, setting) { return }
 
   fleet.clear(holder, setting)
+  census.recount(fleet, holder, setting, own)
   prove every id: Id, name: Text { is_equivalent_at(start.fleet, fleet, id, name) } by {
     drop_changes_no_value(old fleet, fleet, holder, setting, id, name)
   }

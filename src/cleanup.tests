@@ -82,6 +82,12 @@ test "a group keeps its entry if a value could be lifted into one that it would 
   expect is_left_alone([". os=a", "Site/Lab os=a", "Site/Lab/pc1 os=b", "Site/pc2 os=b"])
 }
 
+test "a value that only comes into view as the one above it is dropped is lifted too" {
+  desks: List<Text> = ["G/A/B/pc1 os=b", "G/C/D/pc2 os=c", "G/pc3 os=b", "G/pc4 os=c"]
+  expect clean(desks + [". os=a", "G/A os=a", "G/A/B os=a", "G/C os=a", "G/C/D os=a"])
+    == describe(fleet_of(desks + [". os=a", "G os=a"]))
+}
+
 test "locks, and the values that they overrule, are left alone" {
   expect is_left_alone([". vpn=on", "A vpn!=on", "A/pc-1", "B vpn!=on", "B/pc-2"])
   expect is_left_alone([". vpn!=on", "A/pc-1 vpn=off", "A/pc-2 vpn=off", "pc-3 vpn=on"])

@@ -332,7 +332,7 @@ fn clean_up_shape(layout: Layout, filling: Filling) {
   if filling is :pairs {
     time_cleanup(terminal, edit screen, "c", "Nothing to clean up")
   } else {
-    time_cleanup(terminal, edit screen, "c", "No computer's settings change.")
+    time_cleanup(terminal, edit screen, "c", "This goes from")
     press(terminal, edit screen, "y", "Cleaned up")
   }
 
