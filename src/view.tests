@@ -100,6 +100,37 @@ test "s sets a value, under the setting's usual spelling" {
   expect after_typing("s \ra\r").shows("A setting needs a name.")
 }
 
+// Gives the computer pc1 a setting whose name `fleet_of` couldn't take.
+fn with_stray(lines: [Text], setting: Str) -> Fleet {
+  var fleet = fleet_of(lines)
+  fleet.put(id_of(fleet, "pc1"), setting, Entry { value: "x" })
+  fleet
+}
+
+test "a typed name doesn't stand for one with a space at an end, which is edited from its row" {
+  fleet = with_stray([". proxy=old", "pc1", "pc2"], " proxy")
+  run = after_typing_into(fleet, "sProxy\rnew\r")
+  expect run.fleet() == [". proxy=new", "pc1  proxy=x", "pc2"]
+  expect export.to_csv(run.app.fleet.value, true).lines()[1..] == [
+    "Acme/pc1, proxy,x,yes,Acme/pc1,no",
+    "Acme/pc1,proxy,new,yes,Acme,no",
+    "Acme/pc2,proxy,new,yes,Acme,no",
+  ]
+  expect after_typing_into(fleet, "sProxy\rnew\r{down}\t\x1b[H\ry\r").fleet()
+    == [". proxy=new", "pc1  proxy=xy", "pc2"]
+}
+
+test "a name with a space at an end doesn't let a typed one past a lock" {
+  fleet = with_stray([". proxy!=old", "pc1", "pc2"], "Proxy ")
+  run = after_typing_into(fleet, "/pc2\rsProxy\rnew\r")
+  expect run.shows("proxy is locked by Acme.") and run.fleet() == describe(fleet)
+}
+
+test "a typed name is a new setting if the only one like it has a space at an end" {
+  expect after_typing_into(with_stray(["pc1"], "proxy "), "sproxy\rnew\r").fleet()
+    == [". proxy=new", "pc1 proxy =x"]
+}
+
 test "whatever settings are typed, the file that's saved can be opened" (choices: [u8; 4]) {
   names = ["vpn", "VPN", " Vpn ", "Büro", "BU\u{308}RO", "straße", "STRASSE", "οδός", "ΟΔΌΣ", " "]
   keys = choices.map(choice => "s{names[Int(choice) % names.size]}\ra\r{escape}{down}").join("")
