@@ -131,6 +131,47 @@ test "a typed name is a new setting if the only one like it has a space at an en
     == [". proxy=new", "pc1 proxy =x"]
 }
 
+// An accent makes another word, but its case and the way that it's stored don't.
+table Word | spellings: [Str; 3] {
+  plain    | ["buro", "Buro", "BURO"]
+  accented | ["büro", "Bu\u{308}ro", "BÜRO"]
+}
+
+table Margin | text: Str {
+  nothing    | ""
+  space      | " "
+  no_break   | "\u{a0}"
+}
+
+type Spelling = Int where 0 <= it < 3
+data Name { before: Margin, word: Word, spelling: Spelling, after: Margin }
+
+fn Name.bare(self) -> Text { @word.spellings[@spelling] }
+
+fn Name.text(self) -> Text { "{@before.text}{@bare()}{@after.text}" }
+
+test "a typed value goes to the setting that was named and no other, or is refused" (
+  stored: [(Name, Bool); 6],
+  typed: Name,
+) {
+  // A file spells each setting in one way.
+  var fleet = fleet_of(["pc1"]), names = Map<(Margin, Word, Margin), Text>()
+  for (name, is_locked) in stored {
+    setting = names.get_or_insert((name.before, name.word, name.after), name.text())
+    fleet.put(root, setting, Entry { value: "old", is_locked })
+  }
+
+  named = names.get((:nothing, typed.word, :nothing)) else typed.bare()
+  run = after_typing_into(fleet, "{down}s{typed.text()}\rnew\r")
+  if fleet.effective(root, named).is_locked {
+    expect run.shows("is locked by Acme.")
+  } else {
+    fleet.put(id_of(fleet, "pc1"), named, Entry { value: "new" })
+  }
+
+  expect run.app.fleet.entries == fleet.entries
+}
+
 test "whatever settings are typed, the file that's saved can be opened" (choices: [u8; 4]) {
   names = ["vpn", "VPN", " Vpn ", "Büro", "BU\u{308}RO", "straße", "STRASSE", "οδός", "ΟΔΌΣ", " "]
   keys = choices.map(choice => "s{names[Int(choice) % names.size]}\ra\r{escape}{down}").join("")
