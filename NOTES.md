@@ -22,6 +22,7 @@
 15. A move never drops a lock, a value that's overruled after it, or anything outside the moved
     branch. A move that adopts drops nothing.
 16. Nobody but its owner can read a rescue file, from the moment that it exists.
+17. A typed value goes to the setting that I named and no other, or is refused.
 
 ## Other rules
 - There's one top group, which can be renamed but not moved or deleted.
@@ -34,6 +35,8 @@
   already in use. A file that has both is refused, with each spelling and a path where it's used. An
   accented letter is the same whether it's stored as one character or two, but in the file a space
   at the end of a name makes it another setting.
+- Spaces around a typed name are ignored, so it never stands for a setting whose name has a space at
+  either end. Such a setting is edited from its own row.
 - A file with an empty setting name is refused, with its path.
 - Values are exact text, and an empty one is different from "not set".
 - On the screen, a value or a setting's name is put in “quotes” if it's hard to see or could be

@@ -1,8 +1,7 @@
 // The JSON that a fleet is saved as. It lists everything by path, so that it compares well between
 // versions and a script can write it from an inventory.
 import json { Json }
-import unicode
-import ./fleet { Entry, Fleet }
+import ./fleet { Entry, Fleet, spelling_key }
 import ./tree { Id, Kind, Problem, root }
 import ./wording { exact_text }
 
@@ -85,9 +84,6 @@ pub fn decode(bytes: [u8]) -> Fleet {
   check_settings(fleet)
   fleet
 }
-
-// Spellings that differ only in case have the same key. The brackets keep a space at either end.
-fn spelling_key(setting: Str) -> Text { unicode.name_key("[{setting}]") }
 
 // Says that every setting has a name, and is spelled the same way wherever it's used.
 spec fn has_clear_settings(fleet: Fleet) -> Bool {

@@ -1,6 +1,7 @@
 // The settings on a tree, and how they're inherited.
 part proofs/fleet
 
+import unicode
 import ./tree { Id, Kind, Problem, Tree, is_added, is_moved, is_removed, is_renamed, root }
 
 // What one group or computer says about a setting. A value of none means "not set", and overrides
@@ -40,6 +41,10 @@ pub fn Fleet.settings(self) -> List<Text> {
 
   names.keys().sorted()
 }
+
+// Two names spell the same setting if they have the same key, which ignores case and how an accent
+// is stored. The brackets keep a space at either end, which makes another setting.
+pub fn spelling_key(setting: Str) -> Text { unicode.name_key("[{setting}]") }
 
 // The rule of inheritance. The lemmas at the end of this file say what it means for a whole tree.
 pub spec fn resolved(fleet: Fleet, id: Id, setting: Str) -> Effective {

@@ -3,6 +3,7 @@
 import unicode
 import extra/term_ui as ui
 import ./app { App }
+import ./fleet { spelling_key }
 import ./tree { Kind }
 import ./wording { headcount }
 
@@ -57,7 +58,7 @@ pub fn name_dialog(edit app: App, edit form: NameForm) -> Bool {
 fn usual_spelling(app: App, typed: Str) -> Text {
   name = unicode.trim(typed)
   if app.settings.any(known => known == name) { return name }
-  app.settings.first_where(known => unicode.name_key(known) == unicode.name_key(name)) else name
+  app.settings.first_where(known => spelling_key(known) == spelling_key(name)) else name
 }
 
 pub fn setting_dialog(edit app: App, edit form: SettingForm) -> Bool {
