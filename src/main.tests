@@ -249,3 +249,32 @@ test "a file in which Proxy would slip past a lock on proxy is refused and left 
   expect main() == 1 and Fs.files["office.json"] == text
   expect Log.lines.any(line => line.ends_with("Proxy in A/pc, and proxy in A"))
 }
+
+test "a file with text that isn't valid Unicode is refused and left alone" {
+  run_as_written()
+  (nodes, escape) = each(
+    (
+      `{"path":"A","kind":"group"},`
+        + `{"path":"A/p1","kind":"computer","settings":{"printer":"B\udcfcro"}},`
+        + `{"path":"A/p2","kind":"computer","settings":{"printer":"B\udcf6ro"}}`,
+      `\udcfc`,
+    ),
+    (`{"path":"A\udcfc","kind":"group"}`, `\udcfc`),
+    (`{"path":"A","kind":"group","locks":{"a\ud83d":"on"}}`, `\ud83d`),
+  )
+  text = `{"nodes":[` + nodes + "]}"
+  io.save("office.json", text)
+  Stdin.after(1s, "apc-1\rq")
+  expect main() == 1 and Fs.files["office.json"] == text
+  expect Log.lines == [
+    "organizer: that file isn't valid: Its text isn't valid Unicode, since it has the unpaired escape {escape}",
+  ]
+}
+
+test "valid text that looks like such an escape is opened, and saved as it was" {
+  run_as_written()
+  values = `"a":"\ud83d\ude00","b":"\ufffd","c":"C:\\udcfc"`
+  io.save("office.json", `{"nodes":[{"path":"A","kind":"group","settings":{` + values + "}}]}")
+  Stdin.after(1s, "apc-1\rq")
+  expect main() == 0 and on_disk() == [". a=😀 b=\u{fffd} c=C:\\udcfc", "pc-1"]
+}
