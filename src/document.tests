@@ -94,3 +94,60 @@ test "an empty setting name is refused, with its path" {
 test "damaged input never panics" (bytes: List<u8>) {
   _ = decode(bytes) catch _ { return }
 }
+
+// A way to write part of a string, and the character that it gives. Half of a pair gives none.
+table Piece           | written: Str | char: Str {
+  letter              | "u"          | "u"
+  like_escape         | "udcfc"      | "udcfc"
+  backslash           | `\\`         | `\`
+  quote               | `\"`         | `"`
+  replacement         | "\u{fffd}"   | "\u{fffd}"
+  escaped_replacement | `\ufffd`     | "\u{fffd}"
+  below_halves        | `\ud7ff`     | "\u{d7ff}"
+  above_halves        | `\ue000`     | "\u{e000}"
+  first_half          | `\uD83D`     | ""
+  second_half         | `\ude00`     | ""
+}
+
+type Meaning = text(Text) | unpaired(Piece)
+
+fn meaning(pieces: [Piece]) -> Meaning {
+  (text, size) = match pieces {
+    [] => return :text("")
+    [:first_half, :second_half, ..] => ("😀", 2)
+    [:first_half | :second_half, ..] => return :unpaired(pieces[0])
+    else => (pieces[0].char, 1)
+  }
+
+  match meaning(pieces[size..]) {
+    :text(rest) => :text("{text}{rest}")
+    :unpaired(piece) => :unpaired(piece)
+  }
+}
+
+test "text anywhere in a file is saved as it was meant, or the file is refused for it" {
+  pieces = [each(Piece.all), each(Piece.all), each(Piece.all)]
+  template = each(
+    `{"path":"A@","kind":"group","settings":{},"locks":{}}`,
+    `{"path":"A","kind":"group","settings":{"@":"on"},"locks":{}}`,
+    `{"path":"A","kind":"group","settings":{"vpn":"@"},"locks":{}}`,
+    `{"path":"A","kind":"group","settings":{},"locks":{"@":"on"}}`,
+    `{"path":"A","kind":"group","settings":{},"locks":{"vpn":"@"}}`,
+  )
+  node = template.replace("@", pieces.map(piece => Text(piece.written)).join(""))
+  match meaning(pieces) {
+    :unpaired(piece) => expect refusal(node).contains("isn't valid Unicode")
+      and refusal(node).ends_with(piece.written)
+    :text(text) => {
+      quoted = json.quote(text)
+      meant = template.replace("@", quoted[1..quoted.size - 1])
+      saved = encode(decode(`{"nodes":[` + node + "]}"))
+      expect json.normalize(saved) == json.normalize(`{"nodes":[` + meant + "]}")
+    }
+  }
+}
+
+test "bytes that aren't UTF-8 are refused too" {
+  letter: List<u8> = each([0xfc], [0xed, 0xb3, 0xbc])
+  expect decode(concat([`{"nodes":[{"path":"B`, letter, `ro","kind":"group"}]}`])) fails _
+}
