@@ -23,6 +23,7 @@
     branch. A move that adopts drops nothing.
 16. Nobody but its owner can read a rescue file, from the moment that it exists.
 17. A typed value goes to the setting that I named and no other, or is refused.
+18. Text in a file that's accepted is never altered by opening and saving it.
 
 ## Other rules
 - There's one top group, which can be renamed but not moved or deleted.
@@ -38,6 +39,8 @@
 - Spaces around a typed name are ignored, so it never stands for a setting whose name has a space at
   either end. Such a setting is edited from its own row.
 - A file with an empty setting name is refused, with its path.
+- A file with an unpaired escape such as `\udcfc` anywhere in it is refused, since that isn't valid
+  Unicode. The message quotes the first one as it's written. A real U+FFFD is valid.
 - Values are exact text, and an empty one is different from "not set".
 - On the screen, a value or a setting's name is put in “quotes” if it's hard to see or could be
   taken for the screen's own words. A character that can't be seen is spelled out, as in ‹U+00A0›.

@@ -53,6 +53,7 @@ of any new file, so others may be able to read it even if the tree is private.
 The tree's file is JSON that lists each group and computer by its path, so a script can write it
 from an inventory. See examples/office.json. A value is text, or null for "not set". A file is
 refused if it has an empty setting name, or spells one in two ways, such as `Proxy` and `proxy`.
+So is one whose text isn't valid Unicode, as with the unpaired escape in `"B\udcfcro"`.
 
 ## Cleaning up or consolidating
 Both store fewer values, and neither changes any computer's settings.
@@ -149,7 +150,8 @@ quoting, the marks and the notice about them, the order, and that no row is repe
 
 **The file.**
 - Saving and opening keep every path, kind, value and lock. Writing and reading the JSON text is
-  only tested, and so is that a saved file can be opened again.
+  only tested. That includes refusing text that isn't valid Unicode, altering no other text, and
+  that a saved file can be opened again.
 - In a file that's accepted, every setting has a name, and no two are spellings of the same one.
   Which spellings count as the same is only tested.
 - Every change marks the tree as unsaved, and a save only clears that mark if it succeeds. When the

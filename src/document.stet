@@ -79,10 +79,35 @@ fn saved_node(fleet: Fleet, id: Id) -> SavedNode {
 pub fn decode(bytes: [u8]) -> Fleet {
   claim if succeeds { has_clear_settings(result) }
 
+  // The reader would turn such an escape into U+FFFD, and the next save would keep that.
+  if first_unpaired_escape(bytes) is some(escape) {
+    fail Invalid {
+      reason: "Its text isn't valid Unicode, since it has the unpaired escape {escape}",
+    }
+  }
+
   document = json.decode_saved<Document>(bytes) catch e { fail Invalid { reason: "{e}" } }
   fleet = from_document(document)
   check_settings(fleet)
   fleet
+}
+
+const escape_size = `\ud83d`.size
+
+// Returns the first escape that's half of a surrogate pair without the other half, as it's written.
+fn first_unpaired_escape(bytes: [u8]) -> Text? {
+  var rest = bytes
+  loop {
+    rest = rest[try rest.find('\\')..]
+    escape = rest.first_items(escape_size)
+    is_half = json.has_lone_surrogate(escape)
+    if is_half and json.has_lone_surrogate(rest.first_items(2 * escape_size)) {
+      return escape.utf8_lossy()
+    }
+
+    // This passes over a whole pair, or else the escaped character, which may be a backslash.
+    rest = try rest.slice(if is_half { 2 * escape_size } else { 2 }, rest.size)
+  }
 }
 
 // Says that every setting has a name, and is spelled the same way wherever it's used.
