@@ -4,6 +4,7 @@ import ./export
 import ./fleet { Entry }
 import ./helpers { computers, describe, fleet_of, id_of }
 
+const up = "\x1b[A"
 const down = "\x1b[B"
 const escape = "\x1b"
 const right = "\x1b[C"
@@ -367,6 +368,60 @@ test "whatever its length, all that a choice depends on can be read" (
     ("/{group}\rd", group),
   )
   expect readable(keys, lines, size).has_all(Set.of(text.char_list()))
+}
+
+// Returns characters that no value with another `number` has.
+fn long_value(number: Int, size: Int) -> Text {
+  List
+    .filled_by(size, n => "{Char.of(u32(0x4e00 + number * 5000 + n)) else panic("it's a letter")}")
+    .join("")
+}
+
+type Reader { screen: Screen, session: ui.Session }
+
+fn Reader.press(edit self, keys: Str) -> Text {
+  @session.send_keys(keys, uses_alt: false)
+  @session.render((edit provider) => with ui.View = edit provider { show(edit @screen) }).text()
+}
+
+// Presses the key until the screen stops changing, and returns each screen on the way.
+fn Reader.screens(edit self, key: Str) -> List<Text> {
+  var screens: List<Text> = [@press("")]
+  loop {
+    next = @press(key)
+    if next == screens.last() { return screens }
+    screens.push(next)
+  }
+}
+
+// Has a move refused by a lock on each of these values.
+fn Reader.refused(values: [Text], size: (Int, Int)) -> Reader {
+  var fleet = fleet_of(["New", "pc"])
+  for at, value in values {
+    fleet.put(id_of(fleet, "New"), "cert{at}", Entry { value, is_locked: true })
+    fleet.put(id_of(fleet, "pc"), "cert{at}", Entry { value: "mine{at}" })
+  }
+
+  var reader = Reader { screen: Screen.new(App.new(fleet)), session: ui.Session.new(size) }
+  expect reader.press("/pc\rmnew\rk").contains("Refused")
+  reader
+}
+
+fn shows_whole_refusal(screens: [Text], values: [Text]) -> Bool {
+  all = screens.join("\n")
+  Set.of(all.char_list()).has_all(Set.of(values.join("").char_list()))
+    and every at in 0..values.size { all.contains("but Acme/pc has mine{at}.") }
+}
+
+test "a long refusal can be read to its end and back, with the keys that the help names" {
+  (count, size) = each((1, 1500), (3, 5000))
+  values = List.filled_by(count, n => long_value(n, size))
+  var reader = Reader.refused(values, (80, 24))
+  screens = reader.screens(down)
+  expect shows_whole_refusal(screens, values)
+  expect screens.all(screen => screen.contains("↓ read on") and screen.contains("↑ read back"))
+  expect reader.press("y") == screens.last() and reader.screen.app.revision == 0
+  expect reader.screens(up).last() == screens.first()
 }
 
 test "a preview shows how two values differ, even by a character that can't be seen" {
