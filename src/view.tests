@@ -373,7 +373,7 @@ test "whatever its length, all that a choice depends on can be read" (
 // Returns characters that no value with another `number` has.
 fn long_value(number: Int, size: Int) -> Text {
   List
-    .filled_by(size, n => "{Char.of(u32(0x4e00 + number * 5000 + n)) else panic("it's a letter")}")
+    .filled_by(size, n => "{Char.of(u32(0x20000 + number * 5000 + n)) else panic("it's a letter")}")
     .join("")
 }
 
@@ -422,6 +422,33 @@ test "a long refusal can be read to its end and back, with the keys that the hel
   expect screens.all(screen => screen.contains("↓ read on") and screen.contains("↑ read back"))
   expect reader.press("y") == screens.last() and reader.screen.app.revision == 0
   expect reader.screens(up).last() == screens.first()
+}
+
+type LockedSize = Int where 1 <= it <= 900
+type LockCount = Int where 1 <= it <= 8
+
+test "every line of any refusal can be read, and the help says how just if they don't all fit" (
+  value_sizes: [LockedSize; 8],
+  count: LockCount,
+  size: (Columns, Rows),
+) {
+  set_time_limit(120s)
+  values = List.filled_by(count, n => long_value(n, value_sizes[n]))
+  (forward, back) = each((down, up), ("\x1b[6~", "\x1b[5~"))
+  var reader = Reader.refused(values, size)
+  screens = reader.screens(forward)
+  expect shows_whole_refusal(screens, values)
+  expect screens[0].contains("↓ read on") == not shows_whole_refusal(screens[..1], values)
+  expect reader.screens(back).last() == screens[0]
+  expect reader.press("\x1b[F") == screens.last() and reader.press("\x1b[H") == screens[0]
+}
+
+test "the help names the keys as soon as a refusal is one row too long" {
+  values = [long_value(0, each(300..600))]
+  var reader = Reader.refused(values, (each(79, 80), 24))
+  screens = reader.screens(down)
+  expect screens[0].contains("↓ read on") == (screens.size > 1)
+  expect shows_whole_refusal(screens, values)
 }
 
 test "a preview shows how two values differ, even by a character that can't be seen" {
