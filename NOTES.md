@@ -48,6 +48,8 @@
   only gets another source or lock.
 - A move that keeps behavior keeps the values of groups too. So it's refused if a lock would change
   a group's value, even where no computer's would change.
+- Every line of that refusal can be read. If it doesn't fit, the help names Down and Up, which
+  scroll it by a row. Page Down, Page Up, Home and End work too.
 - If the branch has no value for a setting and its new parent has one, that move adds an override
   that says "not set".
 - If that move takes the branch out from under a lock, the lock is copied to the top of the branch,

@@ -39,7 +39,8 @@ was overruled. A move with `a` drops nothing.
 | A consolidation | ↑ ↓ select, Space untick or tick, Enter list the changes, `y` accept, Esc go back |
 
 A cell that's too narrow ends in …, and the selected row is spelled out below its table. In the
-settings and in a preview, ← → scroll that text if it's long.
+settings and in a preview, ← → scroll that text if it's long. ↑ ↓ scroll a move's refusal, and the
+help says so if it doesn't fit.
 
 The number beside a name counts its own values, and is yellow if one of them is a lock.
 
@@ -185,8 +186,8 @@ Besides what's named above:
 - Consolidating, against a search of every choice on small trees.
 - Generated sessions, typed into the real screen, against a plain model. Each preview's rows are
   read from the screen and compared with what `y` then does.
-- That long names and values can be read in full, and that values which differ by a hidden character
-  look different.
+- That long names and values can be read in full, in a move's refusal too, and that values which
+  differ by a hidden character look different.
 - Folding, finding, and the rest of what the screen shows.
 - That the file survives a power cut and a kill, that a failed save is retried, and that of two
   sessions that save at once, one is told.

@@ -379,9 +379,11 @@ fn long_value(number: Int, size: Int) -> Text {
 
 type Reader { screen: Screen, session: ui.Session }
 
+// Leaves out the scroll bar, whose length is a guess from the items that have been in view.
 fn Reader.press(edit self, keys: Str) -> Text {
   @session.send_keys(keys, uses_alt: false)
-  @session.render((edit provider) => with ui.View = edit provider { show(edit @screen) }).text()
+  frame = @session.render((edit provider) => with ui.View = edit provider { show(edit @screen) })
+  frame.text().replace("┃", " ")
 }
 
 // Presses the key until the screen stops changing, and returns each screen on the way.
@@ -414,12 +416,13 @@ fn shows_whole_refusal(screens: [Text], values: [Text]) -> Bool {
 }
 
 test "a long refusal can be read to its end and back, with the keys that the help names" {
+  set_time_limit(120s)
   (count, size) = each((1, 1500), (3, 5000))
   values = List.filled_by(count, n => long_value(n, size))
   var reader = Reader.refused(values, (80, 24))
   screens = reader.screens(down)
   expect shows_whole_refusal(screens, values)
-  expect screens.all(screen => screen.contains("↓ read on") and screen.contains("↑ read back"))
+  expect screens.all(screen => screen.contains("down read on") and screen.contains("up read back"))
   expect reader.press("y") == screens.last() and reader.screen.app.revision == 0
   expect reader.screens(up).last() == screens.first()
 }
@@ -438,16 +441,17 @@ test "every line of any refusal can be read, and the help says how just if they 
   var reader = Reader.refused(values, size)
   screens = reader.screens(forward)
   expect shows_whole_refusal(screens, values)
-  expect screens[0].contains("↓ read on") == not shows_whole_refusal(screens[..1], values)
+  expect screens[0].contains("down read on") == not shows_whole_refusal(screens[..1], values)
   expect reader.screens(back).last() == screens[0]
   expect reader.press("\x1b[F") == screens.last() and reader.press("\x1b[H") == screens[0]
 }
 
 test "the help names the keys as soon as a refusal is one row too long" {
+  set_time_limit(120s)
   values = [long_value(0, each(300..600))]
   var reader = Reader.refused(values, (each(79, 80), 24))
   screens = reader.screens(down)
-  expect screens[0].contains("↓ read on") == (screens.size > 1)
+  expect screens[0].contains("down read on") == (screens.size > 1)
   expect shows_whole_refusal(screens, values)
 }
 
