@@ -2,6 +2,8 @@
 import ./fleet { Entry, Fleet }
 import ./tree { Id, Kind, root }
 
+pub const example: [u8] = embed "../examples/office.json"
+
 // Builds a fleet whose root is Acme, from lines such as "Sales/pc-1 proxy=a vpn!=on dns=-". A !
 // locks a value, a - is "not set", and a name that starts with "pc" is a computer's. The path "."
 // is the root.

@@ -1,10 +1,8 @@
 // Generated sessions, typed into the real view and compared with a plain model. They cover what the
 // proofs don't: which command each key runs and on what, and the text of a preview's rows.
-import extra/term_ui as ui
-import ./app { App }
 import ./fleet { Entry }
 import ./helpers { Setting, Value, fleet_of, model_path }
-import ./view { Screen }
+import ./user { User, down, escape, home }
 
 // The model has the entries of each path. A name that starts with "pc" is a computer's.
 type Model = Map<Text, Map<Text, Entry>>
@@ -99,18 +97,10 @@ fn entry_cell(model: Model, path: Str, setting: Str) -> Text {
   "{entry.value else "(not set)"}{if entry.is_locked { ", locked" } else { "" }}"
 }
 
-type User { screen: Screen, session: ui.Session }
-
-const home = "\x1b[H"
-const down = "\x1b[B"
-const escape = "\x1b"
-
 // Returns the lines of the screen, without borders or runs of spaces.
-fn User.press(edit self, keys: Str) -> List<Text> {
-  @session.send_keys(keys, uses_alt: false)
-  frame =
-    @session.render((edit provider) => with ui.View = edit provider { view.show(edit @screen) })
-  frame.text().lines().map(line => line.replace("│", " ").words().list().join(" "))
+fn User.lines_after(edit self, keys: Str) -> List<Text> {
+  @press(keys)
+  @text.lines().map(line => line.replace("│", " ").words().list().join(" "))
 }
 
 fn table_rows(lines: [Text]) -> List<Text> {
@@ -125,19 +115,17 @@ fn table_rows(lines: [Text]) -> List<Text> {
 }
 
 // Returns the paths in the order of the tree's rows.
-fn User.paths(self) -> List<Text> {
-  @screen.app.rows.map(id => model_path(@screen.app.fleet.value, id))
-}
+fn User.paths(self) -> List<Text> { @app().rows.map(id => model_path(@app().fleet.value, id)) }
 
 fn User.actual(self) -> Model {
-  fleet = @screen.app.fleet.value
+  fleet = @app().fleet.value
   Map.of(fleet.tree.nodes.keys(), id => (model_path(fleet, id), fleet.entries.get(id) else Map()))
 }
 
 // Returns false if the table has no row for the setting.
 fn User.press_on(edit self, setting: Str, key: Str) -> Bool {
-  row = @screen.app.settings.find_where(name => name == setting) else return false
-  _ = @press("\t{home}{down.repeat(row)}{key}\t")
+  row = @app().settings.find_where(name => name == setting) else return false
+  @press("\t{home}{down.repeat(row)}{key}\t")
   true
 }
 
@@ -148,10 +136,10 @@ fn User.move(edit self, model: Model, top: Str, pick: u8, keeps_behavior: Bool) 
   if groups.is_empty() { return none }
   row = Int(pick) % groups.size
   to = "{groups[row]}/{name_of(top)}"
-  adopt_screen = @press("m{down.repeat(row)}\r")
+  adopt_screen = @lines_after("m{down.repeat(row)}\r")
   if model.has(to) {
     expect adopt_screen.any(line => line.contains("already has a member"))
-    _ = @press(escape)
+    @press(escape)
     return none
   }
 
@@ -164,7 +152,7 @@ fn User.move(edit self, model: Model, top: Str, pick: u8, keeps_behavior: Bool) 
     ),
   )
   if not keeps_behavior {
-    _ = @press("y")
+    @press("y")
     return adopted
   }
 
@@ -176,11 +164,11 @@ fn User.move(edit self, model: Model, top: Str, pick: u8, keeps_behavior: Bool) 
       )
   })
 
-  keep_screen = @press("k")
+  keep_screen = @lines_after("k")
   expect keep_screen.count(line => line.contains(" locks ")) == lock_count
-  _ = @press("y")
+  @press("y")
   if lock_count > 0 {
-    _ = @press("{escape}{escape}")
+    @press("{escape}{escape}")
     return none
   }
 
@@ -200,9 +188,9 @@ fn User.move(edit self, model: Model, top: Str, pick: u8, keeps_behavior: Bool) 
 }
 
 fn User.clean_up(edit self, model: Model) -> Model? {
-  shown = table_rows(@press("c"))
+  shown = table_rows(@lines_after("c"))
   if shown.is_empty() { return none }
-  _ = @press("y")
+  @press("y")
   cleaned = @actual()
   expect Set.of(cleaned.keys()) == Set.of(model.keys())
   expect shown == differences(
@@ -235,7 +223,7 @@ fn summary_row(before: Model, after: Model, top: Str, setting: Str) -> Text {
 // Reads each row's list of changes, unticks the row for `skipped` if there's one, and accepts.
 fn User.consolidate(edit self, model: Model, selected: Str, skipped: Setting?) -> Model? {
   top = if is_computer(selected) { parent_of(selected) } else { selected }
-  var summary = @press("C"), listed = List<Text>()
+  var summary = @lines_after("C"), listed = List<Text>()
   rows = summary.filter(line => line.starts_with("[x]"))
   if rows.is_empty() {
     expect summary.has("Nothing to consolidate in {name_of(top)}.")
@@ -243,14 +231,14 @@ fn User.consolidate(edit self, model: Model, selected: Str, skipped: Setting?) -
   }
 
   for row in rows {
-    changes = table_rows(@press("\r"))
+    changes = table_rows(@lines_after("\r"))
     is_skipped = row.words().get(1) == skipped?.name
     if not is_skipped { listed.extend(changes) }
-    summary = @press("y{escape}{if is_skipped { " " } else { "" }}{down}")
+    summary = @lines_after("y{escape}{if is_skipped { " " } else { "" }}{down}")
   }
 
   expect @actual() == model and summary.has("Branch: {top}")
-  _ = @press("y{escape}")
+  @press("y{escape}")
   if listed.is_empty() { return none }
 
   after = @actual()
@@ -297,7 +285,7 @@ fn User.run(edit self, model: Model, path: Str, command: Command) -> Model? {
       if value is :unset {
         if not @press_on(setting.name, "n") { return none }
       } else {
-        _ = @press("s{setting.name}\r{value.name}\r{if is_refused { escape } else { "" }}")
+        @press("s{setting.name}\r{value.name}\r{if is_refused { escape } else { "" }}")
       }
 
       if is_refused { return none }
@@ -325,19 +313,19 @@ fn User.run(edit self, model: Model, path: Str, command: Command) -> Model? {
     :add(adds_computer, name) => {
       (key, prefix) = if adds_computer { ("a", "pc-") } else { ("g", "") }
       added = "{if is_computer(path) { parent_of(path) } else { path }}/{prefix}{name.name}"
-      _ = @press("{key}{name_of(added)}\r{escape}")
+      @press("{key}{name_of(added)}\r{escape}")
       if model.has(added) { return none }
       next[added] = Map()
     }
     :rename(name) => {
       if path == "Acme" { return none }
       renamed = "{parent_of(path)}/{if is_computer(path) { "pc-" } else { "" }}{name.name}"
-      _ = @press("r\x15{name_of(renamed)}\r{escape}")
+      @press("r\x15{name_of(renamed)}\r{escape}")
       if renamed != path and model.has(renamed) { return none }
       next = with_branch_at(model, path, renamed)
     }
     :delete => {
-      _ = @press("dy")
+      @press("dy")
       if path == "Acme" { return none }
       next.retain((other, _) => not is_in(other, path))
     }
@@ -363,10 +351,7 @@ const start: List<Text> = [
 ]
 
 fn check_session(steps: [Step]) {
-  var user = User {
-    screen: Screen.new(App.new(fleet_of(start))),
-    session: ui.Session.new((100, 70)),
-  }
+  var user = User.new(fleet_of(start), (100, 70))
 
   // These are all the versions that undo and redo can reach, and the position of the present one.
   var versions: List<Model> = [user.actual()], at = 0
@@ -375,7 +360,7 @@ fn check_session(steps: [Step]) {
       :run(pick, command) => {
         paths = user.paths()
         row = Int(pick) % paths.size
-        _ = user.press("{home}{down.repeat(row)}")
+        user.press("{home}{down.repeat(row)}")
         if user.run(versions[at], paths[row], command) is some(next) {
           at += 1
           versions.truncate(at)
@@ -383,11 +368,11 @@ fn check_session(steps: [Step]) {
         }
       }
       :undo => {
-        _ = user.press("u")
+        user.press("u")
         if at > 0 { at -= 1 }
       }
       :redo => {
-        _ = user.press("U")
+        user.press("U")
         if at + 1 < versions.size { at += 1 }
       }
     }

@@ -1,43 +1,11 @@
-// A Session runs the view with no terminal.
 import ./document
 import ./export
 import ./fleet { Entry }
-import ./helpers { computers, describe, fleet_of, id_of }
-
-const up = "\x1b[A"
-const down = "\x1b[B"
-const escape = "\x1b"
-const right = "\x1b[C"
-const left = "\x1b[D"
-
-const office: List<Text> = [
-  ". proxy=a",
-  "Lab proxy=b vpn!=on",
-  "Lab/pc-1 vpn=off",
-  "Sales",
-  "Sales/pc-2 dns=x",
-]
-
-type Run { app: App, screen: Text }
-
-// Types the keys into a session that starts with the fleet that `lines` describe.
-fn after_typing(keys: Str, lines: [Text] = office, size: (Int, Int) = (100, 24)) -> Run {
-  after_typing_into(fleet_of(lines), keys, size)
+import ./helpers { computers, describe, example, fleet_of, id_of }
+import ./user {
+  User, after_typing, after_typing_into, down, end, escape, home, in_example, left, office,
+  page_down, page_up, right, up,
 }
-
-fn after_typing_into(fleet: Fleet, keys: Str, size: (Int, Int) = (100, 24)) -> Run {
-  var screen = Screen.new(App.new(fleet)), session = ui.Session.new(size)
-  session.send_keys(keys, uses_alt: false)
-  frame = session.render((edit provider) => with ui.View = edit provider { show(edit screen) })
-  Run { app: screen.app, screen: frame.text() }
-}
-
-// Looks for the text within one row of the screen, where any run of spaces counts as one.
-fn Run.shows(self, text: Str) -> Bool {
-  @screen.lines().any(line => line.words().list().join(" ").contains(text))
-}
-
-fn Run.fleet(self) -> List<Text> { describe(@app.fleet.value) }
 
 test "Left folds a group, and Right unfolds it" {
   expect after_typing("").shows("pc-1")
@@ -51,16 +19,16 @@ test "Left on a computer goes up to its group" {
 }
 
 test "the selected computer's settings are shown with their sources" {
-  run = after_typing("{down}{down}\t{down}{down}")
-  expect run.shows("dns (not set)") and run.shows("proxy b from Lab")
-  expect run.shows("vpn on locked by Lab")
-  expect run.shows("vpn is on, locked by Acme/Lab. That overrules the value")
-    and run.shows("here: off.")
+  user = after_typing("{down}{down}\t{down}{down}")
+  expect user.shows("dns (not set)") and user.shows("proxy b from Lab")
+  expect user.shows("vpn on locked by Lab")
+  expect user.shows("vpn is on, locked by Acme/Lab. That overrules the value")
+    and user.shows("here: off.")
 }
 
 test "a group or a computer is added to the selected group, or beside the selected computer" {
-  run = after_typing("g Lab \rapc-1\rapc-2\r", [])
-  expect run.fleet() == [".", "Lab", "Lab/pc-1", "Lab/pc-2"] and run.shows("Added pc-2.")
+  user = after_typing("g Lab \rapc-1\rapc-2\r", [])
+  expect user.fleet() == [".", "Lab", "Lab/pc-1", "Lab/pc-2"] and user.shows("Added pc-2.")
 }
 
 test "adding to a folded group unfolds it" {
@@ -80,8 +48,8 @@ test "a rename starts from the old name" {
 test "a branch is deleted only after y, and its settings go with it" {
   expect after_typing("{down}d").shows("This deletes 1 computer and 1 group.")
   expect after_typing("{down}d\r{escape}y").fleet() == office
-  run = after_typing("{down}dy")
-  expect run.fleet() == [". proxy=a", "Sales", "Sales/pc-2 dns=x"] and not run.shows("vpn")
+  user = after_typing("{down}dy")
+  expect user.fleet() == [". proxy=a", "Sales", "Sales/pc-2 dns=x"] and not user.shows("vpn")
 }
 
 test "the top group can't be deleted" {
@@ -110,21 +78,21 @@ fn with_stray(lines: [Text], setting: Str) -> Fleet {
 
 test "a typed name doesn't stand for one with a space at an end, which is edited from its row" {
   fleet = with_stray([". proxy=old", "pc1", "pc2"], " proxy")
-  run = after_typing_into(fleet, "sProxy\rnew\r")
-  expect run.fleet() == [". proxy=new", "pc1  proxy=x", "pc2"]
-  expect export.to_csv(run.app.fleet.value, true).lines()[1..] == [
+  user = after_typing_into(fleet, "sProxy\rnew\r")
+  expect user.fleet() == [". proxy=new", "pc1  proxy=x", "pc2"]
+  expect export.to_csv(user.app().fleet.value, true).lines()[1..] == [
     "Acme/pc1, proxy,x,yes,Acme/pc1,no",
     "Acme/pc1,proxy,new,yes,Acme,no",
     "Acme/pc2,proxy,new,yes,Acme,no",
   ]
-  expect after_typing_into(fleet, "sProxy\rnew\r{down}\t\x1b[H\ry\r").fleet()
+  expect after_typing_into(fleet, "sProxy\rnew\r{down}\t{home}\ry\r").fleet()
     == [". proxy=new", "pc1  proxy=xy", "pc2"]
 }
 
 test "a name with a space at an end doesn't let a typed one past a lock" {
   fleet = with_stray([". proxy!=old", "pc1", "pc2"], "Proxy ")
-  run = after_typing_into(fleet, "/pc2\rsProxy\rnew\r")
-  expect run.shows("proxy is locked by Acme.") and run.fleet() == describe(fleet)
+  user = after_typing_into(fleet, "/pc2\rsProxy\rnew\r")
+  expect user.shows("proxy is locked by Acme.") and user.fleet() == describe(fleet)
 }
 
 test "a typed name is a new setting if the only one like it has a space at an end" {
@@ -163,21 +131,21 @@ test "a typed value goes to the setting that was named and no other, or is refus
   }
 
   named = names.get((:nothing, typed.word, :nothing)) else typed.bare()
-  run = after_typing_into(fleet, "{down}s{typed.text()}\rnew\r")
+  user = after_typing_into(fleet, "{down}s{typed.text()}\rnew\r")
   if fleet.effective(root, named).is_locked {
-    expect run.shows("is locked by Acme.")
+    expect user.shows("is locked by Acme.")
   } else {
     fleet.put(id_of(fleet, "pc1"), named, Entry { value: "new" })
   }
 
-  expect run.app.fleet.entries == fleet.entries
+  expect user.app().fleet.entries == fleet.entries
 }
 
 test "whatever settings are typed, the file that's saved can be opened" (choices: [u8; 4]) {
   names = ["vpn", "VPN", " Vpn ", "Büro", "BU\u{308}RO", "straße", "STRASSE", "οδός", "ΟΔΌΣ", " "]
   keys = choices.map(choice => "s{names[Int(choice) % names.size]}\ra\r{escape}{down}").join("")
-  run = after_typing(keys, ["pc-1", "pc-2", "pc-3"])
-  expect describe(document.decode(document.encode(run.app.fleet.value))) == run.fleet()
+  user = after_typing(keys, ["pc-1", "pc-2", "pc-3"])
+  expect describe(document.decode(document.encode(user.app().fleet.value))) == user.fleet()
 }
 
 test "an inherited value can be overridden, turned off and inherited again" {
@@ -197,16 +165,16 @@ test "a group locks the value that it has, and the lock stays on through an edit
 
 test "a value can't be set below a lock, but an overruled one can be dropped" {
   lines: List<Text> = [". vpn!=on", "Lab vpn=off"]
-  run = after_typing("{down}\t" + each("\r", "l", "n", "sVPN\rx\r"), lines)
-  expect run.shows("vpn is locked by Acme.") and run.fleet() == lines
+  user = after_typing("{down}\t" + each("\r", "l", "n", "sVPN\rx\r"), lines)
+  expect user.shows("vpn is locked by Acme.") and user.fleet() == lines
   expect after_typing("{down}\ti", lines).fleet() == [". vpn!=on", "Lab"]
 }
 
 test "/ finds by any words of a path, even inside a folded group" {
-  expect after_typing("{left}/SAL pc\r").app.selected_name() == "pc-2"
-  expect after_typing("/pc{down}\r").app.selected_name() == "pc-2"
+  expect after_typing("{left}/SAL pc\r").app().selected_name() == "pc-2"
+  expect after_typing("/pc{down}\r").app().selected_name() == "pc-2"
   expect after_typing("/zzz\r").shows("Nothing matches.")
-  expect after_typing("/pc{escape}").app.selected_name() == "Acme"
+  expect after_typing("/pc{escape}").app().selected_name() == "Acme"
 }
 
 // These keys choose to move Lab into Sales.
@@ -214,10 +182,10 @@ const lab_into_sales = "/Lab\rmSales\r"
 const campus: List<Text> = [".", "Old proxy=a", "Old/Lab", "Old/Lab/pc-1", "Sales proxy=b"]
 
 test "a move is previewed, and nothing changes until y" {
-  run = after_typing("{lab_into_sales}\r{down}", campus)
-  expect run.shows("2 values change, on 1 computer and 1 group.") and run.shows("pc-1 proxy a b")
-  expect run.shows("Acme/Old/Lab/pc-1: proxy goes from a (from Old) to b (from Sales).")
-  expect run.fleet() == campus
+  user = after_typing("{lab_into_sales}\r{down}", campus)
+  expect user.shows("2 values change, on 1 computer and 1 group.") and user.shows("pc-1 proxy a b")
+  expect user.shows("Acme/Old/Lab/pc-1: proxy goes from a (from Old) to b (from Sales).")
+  expect user.fleet() == campus
   expect after_typing("{lab_into_sales}{escape}{escape}y", campus).fleet() == campus
 }
 
@@ -239,9 +207,10 @@ test "the marked way to move is the chosen one, and the overrides are counted" {
 }
 
 test "a move that can't keep its behavior is refused with the lock, and can still adopt" {
-  run = after_typing("/Sales\rmLab\rky")
-  expect run.shows("Refused, because of 1 lock.") and run.fleet() == office
-  expect run.shows("Acme/Lab locks vpn to on,") and run.shows("but Acme/Sales/pc-2 has (not set).")
+  user = after_typing("/Sales\rmLab\rky")
+  expect user.shows("Refused, because of 1 lock.") and user.fleet() == office
+  expect user.shows("Acme/Lab locks vpn to on,")
+    and user.shows("but Acme/Sales/pc-2 has (not set).")
   expect after_typing("/Sales\rmLab\rkyay").fleet().has("Lab/Sales")
 }
 
@@ -253,14 +222,14 @@ test "a move isn't offered into the branch itself, or onto a taken name" {
 
 test "a long preview scrolls to its last change" {
   lines = List.filled_by(100, n => "Lab/pc-{n.zero_pad(2)}") + campus[4..]
-  expect after_typing("{lab_into_sales}\x1b[F", lines).shows("pc-99 proxy (not set) b")
+  expect after_typing("{lab_into_sales}{end}", lines).shows("pc-99 proxy (not set) b")
 }
 
 test "a cleanup is previewed, made on y and can be undone" {
   lines: List<Text> = [".", "pc-1 dns=a", "pc-2 dns=a"]
-  run = after_typing("c", lines)
-  expect run.shows("from 2 stored values to 1.") and run.fleet() == lines
-  expect run.shows("Acme dns (inherited) a") and run.shows("pc-2 dns a (inherited)")
+  user = after_typing("c", lines)
+  expect user.shows("from 2 stored values to 1.") and user.fleet() == lines
+  expect user.shows("Acme dns (inherited) a") and user.shows("pc-2 dns a (inherited)")
   expect after_typing("cy", lines).fleet() == [". dns=a", "pc-1", "pc-2"]
   expect after_typing(each("c{escape}y", "cyu"), lines).fleet() == lines
   expect after_typing("cyc", lines).shows("Nothing to clean up.")
@@ -268,7 +237,7 @@ test "a cleanup is previewed, made on y and can be undone" {
 
 test "Tab goes between the panels, and the help says so" {
   expect after_typing("").shows("tab settings") and after_typing("\t").shows("tab tree")
-  expect after_typing("\t\t{down}").app.selected_name() == "Lab"
+  expect after_typing("\t\t{down}").app().selected_name() == "Lab"
 }
 
 type Side = Int where 1 <= it <= 120
@@ -277,25 +246,24 @@ test "whatever is pressed on any screen, the fleet reads back and can be undone"
   choices: [u8; 60],
   size: (Side, Side),
 ) {
-  var screen = Screen.new(App.new(fleet_of(office))), session = ui.Session.new(size)
+  var user = User.new(fleet_of(office), size)
   for choice in choices {
-    _ = session.render((edit provider) => with ui.View = edit provider { show(edit screen) })
-    events = session.active_events().filter(event => event is not :key(:char('q'), _))
-    session.send_event(events[Int(choice) % events.size])
+    events = user.active_events().filter(event => event is not :key(:char('q'), _))
+    user.send(events[Int(choice) % events.size])
   }
 
-  fleet = screen.app.fleet.value
-  expect describe(document.decode(document.encode(fleet))) == describe(fleet)
-  for _ in choices { screen.app.undo() }
-  expect describe(screen.app.fleet.value) == office
+  var app = copy user.app()
+  expect describe(document.decode(document.encode(app.fleet.value))) == user.fleet()
+  for _ in choices { app.undo() }
+  expect describe(app.fleet.value) == office
 }
 
 test "no command gets past an open preview" {
   lines: List<Text> = [".", "Lab", "Lab/pc-1 dns=a", "Lab/pc-2 dns=a", "Sales"]
   preview = each("/Lab\rmSales\r", "/Lab\r\tc", "/Lab\r\tC")
-  run = after_typing("sdns\rb\r{preview}uUlindsx\ty", lines)
-  expect run.fleet() == after_typing("sdns\rb\r{preview}y", lines).fleet()
-  expect run.app.revision == 2
+  user = after_typing("sdns\rb\r{preview}uUlindsx\ty", lines)
+  expect user.fleet() == after_typing("sdns\rb\r{preview}y", lines).fleet()
+  expect user.app().revision == 2
 }
 
 const finance = "Europe-and-Africa/United-Kingdom/London-Headquarters/Finance-and-Accounting"
@@ -325,13 +293,10 @@ fn letters(block: Int, count: Int) -> Text {
 
 // Returns every letter that's on the screen after the keys, or comes into view with Right.
 fn readable(keys: Str, lines: [Text], size: (Int, Int)) -> Set<Char> {
-  var screen = Screen.new(App.new(fleet_of(lines))), session = ui.Session.new(size)
-  var seen = Set<Char>()
-  session.send_keys(keys, uses_alt: false)
+  var user = after_typing(keys, lines, size), seen = Set<Char>()
   for _ in 0..20 {
-    frame = session.render((edit provider) => with ui.View = edit provider { show(edit screen) })
-    seen.extend(frame.text().char_list())
-    session.send_keys(right)
+    seen.extend(user.text.char_list())
+    user.press(right)
   }
 
   seen
@@ -377,36 +342,33 @@ fn long_value(number: Int, size: Int) -> Text {
     .join("")
 }
 
-type Reader { screen: Screen, session: ui.Session }
-
 // Leaves out the scroll bar, whose length is a guess from the items that have been in view.
-fn Reader.press(edit self, keys: Str) -> Text {
-  @session.send_keys(keys, uses_alt: false)
-  frame = @session.render((edit provider) => with ui.View = edit provider { show(edit @screen) })
-  frame.text().replace("┃", " ")
+fn User.screen_after(edit self, keys: Str) -> Text {
+  @press(keys)
+  @text.replace("┃", " ")
 }
 
 // Presses the key until the screen stops changing, and returns each screen on the way.
-fn Reader.screens(edit self, key: Str) -> List<Text> {
-  var screens: List<Text> = [@press("")]
+fn User.screens(edit self, key: Str) -> List<Text> {
+  var screens: List<Text> = [@screen_after("")]
   loop {
-    next = @press(key)
+    next = @screen_after(key)
     if next == screens.last() { return screens }
     screens.push(next)
   }
 }
 
 // Has a move refused by a lock on each of these values.
-fn Reader.refused(values: [Text], size: (Int, Int)) -> Reader {
+fn refused(values: [Text], size: (Int, Int)) -> User {
   var fleet = fleet_of(["New", "pc"])
   for at, value in values {
     fleet.put(id_of(fleet, "New"), "cert{at}", Entry { value, is_locked: true })
     fleet.put(id_of(fleet, "pc"), "cert{at}", Entry { value: "mine{at}" })
   }
 
-  var reader = Reader { screen: Screen.new(App.new(fleet)), session: ui.Session.new(size) }
-  expect reader.press("/pc\rmnew\rk").contains("Refused")
-  reader
+  user = after_typing_into(fleet, "/pc\rmnew\rk", size)
+  expect user.shows("Refused")
+  user
 }
 
 fn shows_whole_refusal(screens: [Text], values: [Text]) -> Bool {
@@ -419,12 +381,12 @@ test "a long refusal can be read to its end and back, with the keys that the hel
   set_time_limit(120s)
   (count, size) = each((1, 1500), (3, 5000))
   values = List.filled_by(count, n => long_value(n, size))
-  var reader = Reader.refused(values, (80, 24))
-  screens = reader.screens(down)
+  var user = refused(values, (80, 24))
+  screens = user.screens(down)
   expect shows_whole_refusal(screens, values)
   expect screens.all(screen => screen.contains("down read on") and screen.contains("up read back"))
-  expect reader.press("y") == screens.last() and reader.screen.app.revision == 0
-  expect reader.screens(up).last() == screens.first()
+  expect user.screen_after("y") == screens.last() and user.app().revision == 0
+  expect user.screens(up).last() == screens.first()
 }
 
 type LockedSize = Int where 1 <= it <= 900
@@ -437,20 +399,20 @@ test "every line of any refusal can be read, and the help says how just if they 
 ) {
   set_time_limit(120s)
   values = List.filled_by(count, n => long_value(n, value_sizes[n]))
-  (forward, back) = each((down, up), ("\x1b[6~", "\x1b[5~"))
-  var reader = Reader.refused(values, size)
-  screens = reader.screens(forward)
+  (forward, back) = each((down, up), (page_down, page_up))
+  var user = refused(values, size)
+  screens = user.screens(forward)
   expect shows_whole_refusal(screens, values)
   expect screens[0].contains("down read on") == not shows_whole_refusal(screens[..1], values)
-  expect reader.screens(back).last() == screens[0]
-  expect reader.press("\x1b[F") == screens.last() and reader.press("\x1b[H") == screens[0]
+  expect user.screens(back).last() == screens[0]
+  expect user.screen_after(end) == screens.last() and user.screen_after(home) == screens[0]
 }
 
 test "the help names the keys as soon as a refusal is one row too long" {
   set_time_limit(120s)
   values = [long_value(0, each(300..600))]
-  var reader = Reader.refused(values, (each(79, 80), 24))
-  screens = reader.screens(down)
+  var user = refused(values, (each(79, 80), 24))
+  screens = user.screens(down)
   expect screens[0].contains("down read on") == (screens.size > 1)
   expect shows_whole_refusal(screens, values)
 }
@@ -487,18 +449,14 @@ test "where cleanup stalls, C consolidates from either panel, as one step to und
   preview = after_typing(each("C", "\tC"), one_lacking)
   expect preview.shows("[x] proxy 4 2 1") and preview.fleet() == one_lacking
 
-  run = after_typing("Cy", one_lacking)
-  expect run.shows("Consolidated Acme, taking the tree from 4 stored values to 2.")
-  exported = export.to_csv(run.app.fleet.value).lines()
+  user = after_typing("Cy", one_lacking)
+  expect user.shows("Consolidated Acme, taking the tree from 4 stored values to 2.")
+  exported = export.to_csv(user.app().fleet.value).lines()
   expect exported.has("Acme/pc1,proxy,p,yes,Acme,no")
     and exported.has("Acme/pc5,proxy,,no,Acme/pc5,no")
   expect after_typing("CyC", one_lacking).shows("Nothing to consolidate")
   expect after_typing(each("C{escape}y", "Cyu"), one_lacking).fleet() == one_lacking
 }
-
-const example: [u8] = embed "../examples/office.json"
-
-fn in_example(keys: Str) -> Run { after_typing_into(document.decode(example), keys, (80, 24)) }
 
 test "a move there and back drops the overrides that it took, as one step to undo" {
   there = "/design\rmlondon\rk"
@@ -516,7 +474,7 @@ test "a move there and back drops the overrides that it took, as one step to und
   expect preview.shows("Design usb_storage (not set) (inherited)")
   expect preview.fleet() == in_london
 
-  expect document.encode(in_example("{back}y").app.fleet.value)
+  expect document.encode(in_example("{back}y").app().fleet.value)
     == document.encode(document.decode(example))
   expect in_example("{back}yu").fleet() == in_london
 }
@@ -524,10 +482,10 @@ test "a move there and back drops the overrides that it took, as one step to und
 test "a move counts its drops apart from its overrides, and drops nothing if it adopts" {
   choose = "/sales-02\rmlondon\r"
   expect in_example("{choose}k").shows("Takes 3 overrides and drops 1.")
-  run = in_example("{choose}ky")
-  expect run.fleet()
+  user = in_example("{choose}ky")
+  expect user.fleet()
     .has("London/sales-02 printer=floor-2 proxy=proxy.berlin usb_storage=- vpn=always")
-  exported = export.to_csv(run.app.fleet.value).lines()
+  exported = export.to_csv(user.app().fleet.value).lines()
   expect exported.has("Acme/London/sales-02,language,en,yes,Acme/London,no")
   expect in_example("{choose}kay").fleet().has("London/sales-02 language=en printer=floor-2")
 }
@@ -536,13 +494,13 @@ test "a move drops a value that the destination only inherits" {
   preview = in_example("/reception\rmberlin\rk")
   expect preview.shows("Takes 3 overrides and drops 1.")
   expect preview.shows("reception screen_lock 15 min (inherited)")
-  run = in_example("/reception\rmberlin\rky")
-  expect run.fleet().has("Berlin/reception language=en proxy=proxy.london usb_storage=read-only")
+  user = in_example("/reception\rmberlin\rky")
+  expect user.fleet().has("Berlin/reception language=en proxy=proxy.london usb_storage=read-only")
 }
 
 test "a move that locks refuse drops nothing" {
-  run = in_example("/{each("design", "sales-02")}\rmfinance\rky")
-  expect run.shows("Refused, because of 2 locks.") and run.fleet() == in_example("").fleet()
+  user = in_example("/{each("design", "sales-02")}\rmfinance\rky")
+  expect user.shows("Refused, because of 2 locks.") and user.fleet() == in_example("").fleet()
 }
 
 test "the line counts a replaced value as an override, and each removed one as a drop" {
@@ -561,13 +519,13 @@ test "the line counts a replaced value as an override, and each removed one as a
     ),
     ("New dns=a;Old vpn!=on;Old/Team dns=a vpn=off", "Takes 1 override and drops 1."),
   )
-  run = after_typing("/Team\rmNew\rk", lines.split(';').map(node => Text(node)), (80, 24))
-  expect run.shows(line)
+  user = after_typing("/Team\rmNew\rk", lines.split(';').map(node => Text(node)), (80, 24))
+  expect user.shows(line)
 }
 
 test "a move that drops a setting's last entry takes its row from the settings panel" {
-  run = after_typing("\t{down}\t/pc\rmNew\rky\t", [". dns=a", "New", "pc-1 vpn=-"])
-  expect run.app.settings == ["dns"] and run.shows("dns is a, set by Acme.")
+  user = after_typing("\t{down}\t/pc\rmNew\rky\t", [". dns=a", "New", "pc-1 vpn=-"])
+  expect user.app().settings == ["dns"] and user.shows("dns is a, set by Acme.")
 }
 
 test "Space unticks a setting, which keeps its row but leaves the total and is left alone" {
@@ -576,18 +534,18 @@ test "Space unticks a setting, which keeps its row but leaves the total and is l
   expect ticked.shows("from 22 stored values to 18.")
   unticked = in_example("C ")
   expect unticked.shows("[ ] printer 6 3 0") and unticked.shows("from 22 stored values to 21.")
-  expect in_example("C  ").screen == ticked.screen
+  expect in_example("C  ").text == ticked.text
 
-  run = in_example("C y")
-  expect run.shows("from 22 stored values to 21.")
-  expect run.fleet()
+  user = in_example("C y")
+  expect user.shows("from 22 stored values to 21.")
+  expect user.fleet()
     == in_example("").fleet().map(line => line.replace("reception screen_lock=15 min", "reception"))
 }
 
 test "with nothing ticked, y does nothing" {
   unticked = in_example("C {down} ")
   expect unticked.shows("from 22 stored values to 22.")
-  expect in_example("C {down} y").screen == unticked.screen
+  expect in_example("C {down} y").text == unticked.text
   expect in_example("C {down} y{escape}u").shows("nothing to undo")
 }
 
@@ -595,11 +553,11 @@ test "C on a computer consolidates just its group's branch" {
   preview = in_example("/sales-03\rC")
   expect preview.shows("Branch: Acme/Berlin/Sales")
     and preview.shows("from 22 stored values to 21.")
-  expect preview.shows("[x] printer 3 2 0") and preview.screen.count("[x]") == 1
+  expect preview.shows("[x] printer 3 2 0") and preview.text.count("[x]") == 1
 
-  run = in_example("/sales-03\rCy")
-  expect run.app.selected_name() == "sales-03"
-  expect run.fleet().filter(line => line.contains("printer")) == [
+  user = in_example("/sales-03\rCy")
+  expect user.app().selected_name() == "sales-03"
+  expect user.fleet().filter(line => line.contains("printer")) == [
     "Berlin/Design/design-01 printer=plotter",
     "Berlin/Design/design-02 printer=plotter",
     "Berlin/Design/design-03 disk_encryption=off printer=plotter",
@@ -610,8 +568,8 @@ test "C on a computer consolidates just its group's branch" {
 }
 
 test "consolidating away a setting's last entry takes its row from the settings panel" {
-  run = after_typing("\t{down}Cy", computers("pc", 2, "dns=a vpn=-"))
-  expect run.app.settings == ["dns"] and run.shows("dns is a, set by Acme.")
+  user = after_typing("\t{down}Cy", computers("pc", 2, "dns=a vpn=-"))
+  expect user.app().settings == ["dns"] and user.shows("dns is a, set by Acme.")
 }
 
 test "Enter lists a setting's changes, and only Esc leads on from there" {
@@ -621,7 +579,7 @@ test "Enter lists a setting's changes, and only Esc leads on from there" {
   expect list.shows("pc5 proxy (inherited) (not set)")
 
   pressed = after_typing("C\ry \r", one_lacking, (80, 24))
-  expect pressed.screen == list.screen and pressed.fleet() == one_lacking
+  expect pressed.text == list.text and pressed.fleet() == one_lacking
   expect after_typing("C\r{escape}y", one_lacking).fleet()
     == [". proxy=p", "pc1", "pc2", "pc3", "pc4", "pc5 proxy=-"]
 }
@@ -634,11 +592,10 @@ test "the list has just the selected setting, even if that's unticked" {
 
 test "Esc comes back to the same summary, with its ticks, selection and scrolling" {
   entries = List.filled_by(40, n => "s{n.zero_pad(2)}=on").join(" ")
-  var screen = Screen.new(App.new(fleet_of(computers("pc", 2, entries))))
-  var session = ui.Session.new((each(50, 80), 24))
-  frames = ["C \x1b[F", " ", "\x1b[A".repeat(each(0, 5)), "\r{down}", escape].map(keys => {
-    session.send_keys(keys, uses_alt: false)
-    session.render((edit provider) => with ui.View = edit provider { show(edit screen) }).text()
+  var user = User.new(fleet_of(computers("pc", 2, entries)), (each(50, 80), 24))
+  frames = ["C {end}", " ", up.repeat(each(0, 5)), "\r{down}", escape].map(keys => {
+    user.press(keys)
+    user.text
   })
 
   expect frames[2].contains("[ ] s39") and not frames[3].contains("[x]")
