@@ -17,6 +17,10 @@ pub const page_up = "\x1b[5~"
 pub const page_down = "\x1b[6~"
 pub const escape = "\x1b"
 
+// The sizes of screen on which everything has to be readable.
+pub type Columns = Int where 60 <= it <= 120
+pub type Rows = Int where 20 <= it <= 40
+
 // `text` is what the screen showed after the last key.
 pub type User { screen: Screen, session: ui.Session, pub readonly text: Text = "" }
 
