@@ -3,31 +3,11 @@ import file_details
 import io
 import system
 import tasks
-import extra/tui
-import server/scenarios {
-  HostProcess, becomes_true, main_host, read_file, start_command, write_file,
-}
+import server/scenarios { HostProcess, becomes_true, main_host, read_file, write_file }
 import ./document
-import ./helpers { describe, fleet_of }
+import ./helpers { describe, example, fleet_of }
+import ./machine { press, shows, start }
 import ./main
-
-fn screen(session: HostProcess) -> Text {
-  var pane = tui.Pane.new(80, 24, 0)
-  _ = pane.push(session.terminal_output().bytes)
-  pane.frame(0).text()
-}
-
-// Types the keys, and waits for the screen to show the text.
-fn press(session: HostProcess, keys: Str, expected: Str) {
-  session.type_text(keys)
-  expect becomes_true(5s, () => screen(session).contains(expected))
-}
-
-fn start(top: Str = "All") -> HostProcess {
-  session = start_command("office.json", has_terminal: true)
-  press(session, "", top)
-  session
-}
 
 fn on_disk(name: Str = "office.json") -> List<Text> {
   describe(document.decode(read_file(name) else return []))
@@ -40,18 +20,18 @@ fn write_office(proxy: Str) {
 
 test "a change is saved without quitting, so it survives a kill" with scenarios {
   scenarios.run(main.main, autostart: false, () => {
-    first = start()
+    first = start("All")
     press(first, "apc-1\r", "Added pc-1.")
     expect becomes_true(1s, () => on_disk() == [".", "pc-1"])
     first.signal(:kill)
-    press(start(), "", "pc-1")
+    press(start("All"), "", "pc-1")
   })
 }
 
 test "of two sessions that change the file at once, one is saved and the other is told"
     with scenarios {
   scenarios.run(main.main, autostart: false, () => {
-    (first, second) = (start(), start())
+    (first, second) = (start("All"), start("All"))
     first.type_text("apc-1\rq")
     second.type_text("apc-2\rq")
     exits = (first.wait_for_exit(5s), second.wait_for_exit(5s))
@@ -64,13 +44,12 @@ test "work that can't be saved outlasts the terminal, and a kill" with scenarios
   scenarios.run(main.main, autostart: false, () => {
     write_office("proxy.berlin")
     write_file("office.json.rescue-1", "other text")
-    session = start_command("office.json", has_terminal: true)
-    press(session, "", "Berlin")
+    session = start("Berlin")
     write_office("proxy.new")
     press(session, "anew-1\r", "Not saved")
     press(session, "anew-2\r", "Added new-2.")
     _ = tasks.sleep(1s)
-    expect screen(session).contains("office.json.rescue-2")
+    expect shows(session, "office.json.rescue-2")
     session.signal(each(:hup, :kill))
     _ = session.wait_for_exit(5s)
 
@@ -85,8 +64,7 @@ test "work that can't be saved outlasts the terminal, and a kill" with scenarios
 // Starts a session, changes its file and adds new-1.
 fn start_unsaved() -> HostProcess {
   write_office("proxy.berlin")
-  session = start_command("office.json", has_terminal: true)
-  press(session, "", "Berlin")
+  session = start("Berlin")
   write_office("proxy.new")
   press(session, "anew-1\r", "Your work is in ./office.json.rescue-1")
   session
@@ -105,8 +83,8 @@ test "once the file is put back, the work is saved and the rescue file goes" wit
   scenarios.run(main.main, autostart: false, () => {
     session = start_unsaved()
     write_office("proxy.berlin")
-    expect becomes_true(3s, () => not screen(session).contains("Not saved"))
-    expect not screen(session).contains("reopen")
+    expect becomes_true(3s, () => not shows(session, "Not saved"))
+    expect not shows(session, "reopen")
     expect on_disk().has("new-1") and read_file("office.json.rescue-1") is none
     session.type_text("q")
     expect session.wait_for_exit(5s) == 0
@@ -115,7 +93,7 @@ test "once the file is put back, the work is saved and the rescue file goes" wit
 
 test "sessions that can't save at the same time each get a rescue file" with scenarios {
   scenarios.run(main.main, autostart: false, () => {
-    sessions = [start(), start(), start()]
+    sessions = [start("All"), start("All"), start("All")]
     write_office("proxy.new")
     for at, session in sessions { session.type_text("apc-{at}\rq") }
     for at, session in sessions {
@@ -131,14 +109,12 @@ test "sessions that can't save at the same time each get a rescue file" with sce
 test "a changed file is noticed with no key pressed, and isn't exported" with scenarios {
   scenarios.run(main.main, autostart: false, () => {
     write_office("proxy.berlin")
-    session = start_command("office.json", has_terminal: true)
+    session = start("Berlin")
     press(session, "x", "Exported")
     write_file("effective-settings.csv", "the earlier export")
 
     write_office("proxy.new")
-    if each(false, true) {
-      expect becomes_true(3s, () => screen(session).contains("reopen"))
-    }
+    if each(false, true) { expect becomes_true(3s, () => shows(session, "reopen")) }
 
     press(session, "x", "Not exported")
     session.type_text("q")
@@ -151,8 +127,7 @@ test "a changed file is noticed with no key pressed, and isn't exported" with sc
 test "a consolidation is saved, or else rescued" with scenarios {
   scenarios.run(main.main, autostart: false, () => {
     write_file("office.json", document.encode(fleet_of(["pc-1 dns=a", "pc-2 dns=a"])))
-    session = start_command("office.json", has_terminal: true)
-    press(session, "", "Acme")
+    session = start("Acme")
     press(session, "C", "[x] dns")
     is_theirs = each(false, true)
     if is_theirs { write_office("proxy.new") }
@@ -167,8 +142,6 @@ fn mode_of(name: Str) -> Int? {
     file_details.metadata(system.any_path(name), follow: true)?.mode catch e { panic("{e}") }
   })
 }
-
-const example: [u8] = embed "../examples/office.json"
 
 test "the rescue file of a private tree is private too, and stays so" with scenarios {
   scenarios.run(main.main, autostart: false, () => {
@@ -194,8 +167,7 @@ test "a rescue file in the working folder is private, even if the tree isn't" wi
   scenarios.run(main.main, autostart: false, () => {
     write_file("data/office.json", example)
     main_host().run_function(() => file_details.chmod("data", 0o700) catch e { panic("{e}") })
-    session = start_command("data/office.json", has_terminal: true)
-    press(session, "", "Acme")
+    session = start("Acme", "data/office.json")
     main_host().run_function(() => io.rename("data", "renamed") catch e { panic("{e}") })
     press(session, "apc-1\r", "Your work is in ./office.json.rescue-1")
     expect mode_of("office.json.rescue-1") == 0o600 and mode_of("renamed/office.json") == 0o644

@@ -1,12 +1,10 @@
 // Generated sessions of the real main, during which the disk fails and others change the files.
 import file_details
 import tasks
-import extra/tui
-import server/scenarios {
-  HostProcess, main_host, read_file, remove_file, start_command, write_file,
-}
+import server/scenarios { HostProcess, main_host, read_file, remove_file, write_file }
 import ./document
 import ./helpers { describe, fleet_of }
+import ./machine
 import ./main
 
 const tree_file = "data/office.json"
@@ -40,16 +38,10 @@ const one_computer: List<Text> = [".", "pc-0"]
 
 fn Office.start(lines: [Text] = one_computer) -> Office {
   write_file(tree_file, json_of(lines))
-  session = start_command(tree_file, has_terminal: true)
-  _ = tasks.sleep(1s)
-  Office { session, latest: lines, saved: lines }
+  Office { session: machine.start("Acme", tree_file), latest: lines, saved: lines }
 }
 
-fn Office.shows(self, text: Str) -> Bool {
-  var pane = tui.Pane.new(80, 24, 0)
-  _ = pane.push(@session.terminal_output().bytes)
-  pane.frame(0).text().contains(text)
-}
+fn Office.shows(self, text: Str) -> Bool { machine.shows(@session, text) }
 
 fn Office.type_keys(self, keys: Str) {
   @session.type_text(keys)
