@@ -71,8 +71,9 @@ test "an empty value isn't taken for not set" {
   expect holders(["pc1 proxy=", "pc2 proxy=-"]) == ["pc1 proxy="]
 }
 
-// A slow model, from the ticket's words, which tries every way to give values to groups. It has one
-// setting, and its nodes are in a list in which each comes after its group.
+// A slow model, which tries every way to give values to the branch's groups that have none. It
+// takes the one that stores the fewest values, and then the fewest on groups. It has one setting,
+// and its nodes are in a list in which each comes after its group.
 data Node { parent: Int?, is_computer: Bool, entry: Entry? }
 
 // These are in the order that settles a tie.

@@ -128,7 +128,8 @@ test "a move into the branch itself, a computer or a taken name is refused" {
   expect adopting(fleet, inner, fleet.tree.outline()[4]) fails Problem.not_a_group
 }
 
-// The ticket's words, and then a trial of whether the holder's value survives the drop.
+// A move may drop a value that's the same as the destination's, with no lock on it or above it, if
+// its holder would inherit the same without it. This finds that out by trying the drop.
 fn model_can_drop(fleet: Fleet, destination: Id, id: Id, setting: Str) -> Bool {
   own = fleet.entry(id, setting) else return false
   if own.value != model_value(fleet, destination, setting) { return false }
