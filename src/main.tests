@@ -77,6 +77,35 @@ test "x writes the export, where --export-to says" {
   expect main() == 0 and Fs.files[written].ends_with("All/pc-1,dns,a,yes,All,no\r\n")
 }
 
+test "with no computers, x is refused and leaves an earlier export alone" {
+  run_as_written()
+  io.save(
+    "office.json",
+    `{"nodes":[{"path":"A","kind":"group","settings":{"dns":"a"}},`
+      + `{"path":"A/Lab","kind":"group"}]}`,
+  )
+  io.save("effective-settings.csv", "the earlier export")
+  Stdin.after(1s, "x")
+  Stdin.after(2s, "q")
+  expect main() == 0 and Stdout.out.contains("There are no computers to export.")
+  expect Fs.files["effective-settings.csv"] == "the earlier export"
+}
+
+test "the export follows a link, and doesn't mark a value that looks like a number" {
+  run_as_written()
+  io.save(
+    "office.json",
+    `{"nodes":[{"path":"A","kind":"group"},`
+      + `{"path":"A/pc","kind":"computer","settings":{"code":"007"}}]}`,
+  )
+  io.save("real.csv", "the earlier export")
+  file_details.make_symlink("real.csv", "effective-settings.csv")
+  Stdin.after(1s, "xq")
+  expect main() == 0
+  expect file_details.metadata("effective-settings.csv", follow: false)?.kind == :link
+  expect io.read_text("real.csv").lines()[1..] == ["A/pc,code,007,yes,A/pc,no"]
+}
+
 test "the export never takes the tree's place" {
   run_as_written()
   Env.arguments = ["office.json", "--export-to", "./office.json"]

@@ -48,6 +48,11 @@ test "the marked way to move is the chosen one, and the overrides are counted" {
   expect keeping.shows("(•) k Keep the current behavior Takes 1 override. No value changes.")
 }
 
+test "the chosen way to move carries over to another destination, but the selected row doesn't" {
+  expect after_typing("{lab_into_sales}k{escape}\r", campus).shows("(•) k Keep")
+  expect after_typing("{lab_into_sales}{down}{escape}\r", campus).shows("Acme/Old/Lab: proxy goes")
+}
+
 test "a move there and back drops the overrides that it took, as one step to undo" {
   there = "/design\rmlondon\rk"
   expect in_example(there).shows("Takes 3 overrides. No value changes.")
@@ -67,6 +72,15 @@ test "a move there and back drops the overrides that it took, as one step to und
   expect document.encode(in_example("{back}y").app().fleet.value)
     == document.encode(document.decode(example))
   expect in_example("{back}yu").fleet() == in_london
+}
+
+test "a lock that a move copied stays when the branch moves back" {
+  var user = after_typing("/Team\rm\rk", ["Fin usb!=blocked", "Fin/Team/pc"], (80, 24))
+  expect user.shows("Takes 1 override.")
+  user.press("ymFin\rk")
+  expect user.shows("Takes 0 overrides. No value changes.")
+  user.press("y")
+  expect user.fleet() == [".", "Fin usb!=blocked", "Fin/Team usb!=blocked", "Fin/Team/pc"]
 }
 
 test "a move counts its drops apart from its overrides, and drops nothing if it adopts" {

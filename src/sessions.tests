@@ -8,6 +8,7 @@ import ./document
 import ./helpers { describe, example, fleet_of }
 import ./machine { press, shows, start }
 import ./main
+import ./user { down, pasted }
 
 fn on_disk(name: Str = "office.json") -> List<Text> {
   describe(document.decode(read_file(name) else return []))
@@ -25,6 +26,30 @@ test "a change is saved without quitting, so it survives a kill" with scenarios 
     expect becomes_true(1s, () => on_disk() == [".", "pc-1"])
     first.signal(:kill)
     press(start("All"), "", "pc-1")
+  })
+}
+
+test "n turns down a deletion, which leaves nothing to undo and the file as it was" with scenarios {
+  scenarios.run(main.main, autostart: false, () => {
+    write_file("office.json", example)
+    session = start("Acme")
+    press(session, "/design\rd", "This deletes 3 computers and 1 group.")
+    press(session, "nu", "There's nothing to undo.")
+    expect not shows(session, "This deletes")
+    session.type_text("q")
+    expect session.wait_for_exit(5s) == 0
+    expect read_file("office.json") is some(text) and text.bytes == example
+  })
+}
+
+test "Enter twice turns not set into an empty value, and a paste's line breaks become spaces"
+    with scenarios {
+  scenarios.run(main.main, autostart: false, () => {
+    write_file("office.json", document.encode(fleet_of([". dns=a", "pc dns=-"])))
+    session = start("Acme")
+    press(session, "{down}\t\r\r", "pc now has dns = “”.")
+    press(session, "sbanner\r{pasted("one\ntwo\r\nthree")}\r", "pc now has banner")
+    expect becomes_true(1s, () => on_disk() == [". dns=a", "pc banner=one two three dns="])
   })
 }
 

@@ -17,6 +17,9 @@ pub const page_up = "\x1b[5~"
 pub const page_down = "\x1b[6~"
 pub const escape = "\x1b"
 
+// Returns what a terminal sends when the text is pasted into it.
+pub fn pasted(text: Str) -> Text { "\x1b[200~{text}\x1b[201~" }
+
 // The sizes of screen on which everything has to be readable.
 pub type Columns = Int where 60 <= it <= 120
 pub type Rows = Int where 20 <= it <= 40

@@ -1,7 +1,7 @@
 // The two panels, and what holds of the whole screen. Each dialog's tests are beside its module.
 import ./document
 import ./helpers { describe, fleet_of }
-import ./user { User, after_typing, down, escape, left, office, right }
+import ./user { User, after_typing, down, escape, home, in_example, left, office, right }
 
 test "Left folds a group, and Right unfolds it" {
   expect after_typing("").shows("pc-1")
@@ -34,6 +34,32 @@ test "the selected computer's settings are shown with their sources" {
     and user.shows("here: off.")
 }
 
+// Returns the words of the right panel, so that a sentence can be found wherever its lines break.
+fn User.settings_text(self) -> Text {
+  @text.lines()
+    .filter_map(line => line.cut_text("││").1)
+    .join(" ")
+    .replace("│", " ")
+    .words()
+    .list()
+    .join(" ")
+}
+
+// In the example, these keys select the row of sales-02's own language.
+const own_language = "/sales-02\r\t{down}"
+
+test "a setting is explained with what it overrides, and stays selected up the tree" {
+  var user = in_example(own_language)
+  expect user.shows("language en set here")
+  expect user.settings_text().contains(
+    "language is en, set by Acme/Berlin/Sales/sales-02. Otherwise it would be de (from Berlin)."
+  )
+
+  user.press("\t{home}")
+  expect user.shows("Nothing here or above sets language.")
+  expect user.shows("disk_encryption on locked here")
+}
+
 test "an inherited value can be overridden, turned off and inherited again" {
   lines: List<Text> = [". dns=a", "pc-1"]
   expect after_typing("{down}\t\rb\r", lines).fleet() == [". dns=a", "pc-1 dns=ab"]
@@ -62,6 +88,20 @@ test "changes can be undone and redone, until a new one is made" {
   expect after_typing("apc-1\rapc-2\ruuU", []).fleet() == [".", "pc-1"]
   expect after_typing("apc-1\ruapc-2\rU", []).shows("nothing to redo")
   expect after_typing("u").shows("nothing to undo")
+}
+
+test "undo and redo name the step, and select what was selected on that side of it" {
+  var user = in_example(own_language)
+  expect user.shows("sales-02 2 │")
+  user.press("i")
+  expect user.shows("sales-02 now inherits language.") and user.shows("sales-02 1 │")
+
+  user.press("\t{home}u")
+  expect user.app().selected_name() == "sales-02"
+  expect user.shows("Undone: sales-02 now inherits language.")
+  user.press("U")
+  expect user.app().selected_name() == "Acme"
+  expect user.shows("Redone: sales-02 now inherits language.")
 }
 
 test "no command gets past an open preview" {
