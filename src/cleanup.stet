@@ -2,9 +2,15 @@
 // every computer's values, and those of the groups that had their own: giving a group a value that
 // no computer inherits yet, and dropping an entry that repeats what it would inherit. Locks, and
 // the values that they overrule, are left alone.
+//
+// It knows what's below a group in two ways. The census has counts, which are quick but name nobody
+// and aren't proved. They only choose among safe steps: whether a lift is worth looking into, and
+// whether a repeat is better kept. A search of the group's branch is slow, so it's only made for a
+// lift that the counts allow. It finds the ids to change, and the proof rests on it alone, so a
+// wrong count can't change a computer's value. src/census.stet explains followers and heirs.
 part proofs/cleanup
 
-import ./census { Census }
+import ./census { Blank, Census }
 import ./fleet { Entry, Fleet, drop_changes_no_value, locks, resolved, same_entries_except }
 import ./tree { Id }
 
@@ -43,48 +49,40 @@ fn Start.new(fleet: Fleet) -> Start {
   Start { fleet, branches: Map.of(groups, group => (group, fleet.tree.branch(group).keys())) }
 }
 
+// The cleanup of one setting. The census holds the fleet as it is so far.
+type Sweep { start: read Start, census: Census }
+  claim is_equivalent(@start.fleet, @census.fleet)
+
 pub fn cleaned(fleet: Fleet) -> Fleet {
   claim is_equivalent(fleet, result)
 
   start = Start.new(fleet)
-  outline = fleet.tree.outline()
-  blank = Census.new(fleet.tree)
+  blank = Blank.new(fleet.tree)
   var tidy = copy fleet
   for setting in fleet.settings() {
-    // The outline has each group before its members, which is the order that `recount` needs.
-    var census = copy blank
-    for id in outline {
-      if tidy.entry(id, setting) is not none { census.recount(tidy, id, setting, none) }
-    }
-
-    clean_setting(start, edit tidy, edit census, outline, setting)
+    var sweep = Sweep { start, census: Census.new(tidy, setting, blank) }
+    sweep.run(blank.outline)
+    tidy = sweep.census.into_fleet()
   }
 
   tidy
 }
 
-fn clean_setting(
-  start: Start,
-  edit fleet: Fleet,
-  edit census: Census,
-  outline: [Id],
-  setting: Str,
-) {
-  proved require is_equivalent(start.fleet, fleet)
-  claim is_equivalent(start.fleet, fleet)
+fn Sweep.run(edit self, outline: [Id]) {
+  tree = @start.fleet.tree
 
   // Dropping a group's entry can show that the values below it repeat others, so this goes on until
   // a round finds nothing.
   loop {
-    count = census.entry_count
+    count = @census.entry_count
 
     // The members of a group come before the group, so that a value can rise by several levels.
     for id in reverse outline {
-      if not fleet.tree.is_computer(id) { lift(start, edit fleet, edit census, id, setting) }
+      if not tree.is_computer(id) { @lift(id) }
     }
 
-    drop_repeats(start, edit fleet, edit census, fleet.tree.nodes.keys(), setting)
-    if census.entry_count == count { return }
+    for id in tree.nodes.keys() { @drop_if_repeat(id) }
+    if @census.entry_count == count { return }
   }
 }
 
@@ -99,65 +97,58 @@ spec fn follows(fleet: Fleet, id: Id, group: Id, setting: Str) -> Bool {
       and follows(fleet, parent, group, setting))
 }
 
-fn is_following(fleet: Fleet, id: Id, group: Id, setting: Str) -> Bool {
-  claim result == follows(fleet, id, group, setting)
+fn Sweep.is_following(self, id: Id, group: Id) -> Bool {
+  claim result == follows(@census.fleet, id, group, @census.setting)
 
   if id == group { return true }
-  fleet.entry(id, setting) is none
-    and fleet.tree.parent(id) is some(parent)
-    and is_following(fleet, parent, group, setting)
+  @census.entry(id) is none
+    and @census.fleet.tree.parent(id) is some(parent)
+    and @is_following(parent, group)
 }
 
 // Moves the value that's most repeated below `group` into it, unless a computer would notice.
-fn lift(start: Start, edit fleet: Fleet, edit census: Census, group: Id, setting: Str) {
-  proved require is_equivalent(start.fleet, fleet) and not fleet.tree.is_computer(group)
-  claim is_equivalent(start.fleet, fleet)
+fn Sweep.lift(edit self, group: Id) {
+  proved require not @start.fleet.tree.is_computer(group)
 
-  if census.groups[group].repeated.is_empty() or fleet.effective(group, setting).is_locked {
-    return
-  }
+  if @census.groups[group].repeated.is_empty() or @census.effective(group).is_locked { return }
 
-  branch = start.branches[group]
-  if branch.any(id => fleet.tree.is_computer(id) and is_following(fleet, id, group, setting)) {
-    return
-  }
+  start = @start.fleet
+  branch = @start.branches[group]
+  if branch.any(id => start.tree.is_computer(id) and @is_following(id, group)) { return }
 
   // A group that started with its own value has to keep it, even if it's inherited by now.
-  is_fixed = branch.any(
-    id => start.fleet.entry(id, setting) is not none and is_following(fleet, id, group, setting)
-  )
+  is_fixed =
+    branch.any(id => start.entry(id, @census.setting) is not none and @is_following(id, group))
+  (entry, holders) = @most_repeated(group, is_fixed) else return
 
-  (entry, holders) = most_repeated(start, fleet, census, group, setting, is_fixed) else return
-
-  was = fleet.entry(group, setting)
-  fleet.put(group, setting, Entry { value: entry.value })
-  census.recount(fleet, group, setting, was)
-  prove every id: Id, name: Text { is_equivalent_at(start.fleet, fleet, id, name) } by {
-    lift_reaches_only_followers(old fleet, fleet, group, setting, id, name)
-    prove is_equivalent_at(start.fleet, old fleet, id, name)
-    prove if start.fleet.entry(id, name) is not none { start.fleet.tree.has(id) }
-    prove if name == setting
-        and follows(old fleet, id, group, setting)
-        and start.fleet.tree.has(id) {
+  spec before = @census.fleet
+  spec setting = @census.setting
+  @census.put(group, entry.value)
+  prove every id: Id, name: Text { is_equivalent_at(start, @census.fleet, id, name) } by {
+    lift_reaches_only_followers(before, @census.fleet, group, setting, id, name)
+    prove is_equivalent_at(start, before, id, name)
+    prove if start.entry(id, name) is not none { start.tree.has(id) }
+    prove if name == setting and follows(before, id, group, setting) and start.tree.has(id) {
       branch.has(id)
-        and not fleet.tree.is_computer(id)
-        and (is_fixed or start.fleet.entry(id, name) is none)
+        and not start.tree.is_computer(id)
+        and (is_fixed or start.entry(id, name) is none)
     }
 
     prove not is_fixed
-      or resolved(fleet, group, setting).value == resolved(old fleet, group, setting).value
+      or resolved(@census.fleet, group, setting).value == resolved(before, group, setting).value
   }
 
-  drop_repeats(start, edit fleet, edit census, holders, setting)
+  for id in holders { @drop_if_repeat(id) }
 }
 
-// Returns the unlocked entries that directly override `group`, each with the ids that have it.
-fn overrides(start: Start, fleet: Fleet, group: Id, setting: Str) -> Map<Entry, List<Id>> {
+// Returns the unlocked entries that override `group`, each with the ids that have it. The census
+// only has their numbers.
+fn Sweep.overrides(self, group: Id) -> Map<Entry, List<Id>> {
   var holders = Map<Entry, List<Id>>()
-  for id in start.branches[group] {
-    entry = fleet.entry(id, setting) else continue
-    parent = fleet.tree.parent(id) else continue
-    if not entry.is_locked and is_following(fleet, parent, group, setting) {
+  for id in @start.branches[group] {
+    entry = @census.entry(id) else continue
+    parent = @census.fleet.tree.parent(id) else continue
+    if not entry.is_locked and @is_following(parent, group) {
       holders.get_or_insert(entry, []).push(id)
     }
   }
@@ -167,22 +158,14 @@ fn overrides(start: Start, fleet: Fleet, group: Id, setting: Str) -> Map<Entry, 
 
 // Returns the override that most ids could drop if `group` had it, with those ids, if there are two
 // or more. A tie goes to the value that the group has now, and if that's fixed, no other counts.
-fn most_repeated(
-  start: Start,
-  fleet: Fleet,
-  census: Census,
-  group: Id,
-  setting: Str,
-  is_fixed: Bool,
-) -> (Entry, List<Id>)? {
+fn Sweep.most_repeated(self, group: Id, is_fixed: Bool) -> (Entry, List<Id>)? {
   claim if is_fixed and result is some((entry, _)) {
-    entry.value == resolved(fleet, group, setting).value
+    entry.value == resolved(@census.fleet, group, @census.setting).value
   }
 
-  current = fleet.effective(group, setting).value
-  droppable = overrides(start, fleet, group, setting).map(
-    (entry, ids) => (entry, ids.filter(id => not is_shield(fleet, census, id, setting, group)))
-  )
+  current = @census.effective(group).value
+  droppable = @overrides(group)
+    .map((entry, ids) => (entry, ids.filter(id => not is_shield(@census, id, group))))
   repeated =
     droppable.filter(((entry, ids)) => ids.size >= 2 and (entry.value == current or not is_fixed))
   repeated.max_by(((entry, ids)) => (ids.size, entry.value == current))
@@ -191,17 +174,23 @@ fn most_repeated(
 // Says that without `holder`'s entry, another value could be lifted into it, or into a group that
 // it would inherit through. The next cleanup couldn't tell that it once had its own, so the entry
 // has to stay. `source` is a group above it that's about to get the same value.
-fn is_shield(fleet: Fleet, census: Census, holder: Id, setting: Str, source: Id? = none) -> Bool {
-  own = fleet.entry(holder, setting) else return false
+//
+//     Acme usb=blocked
+//       Team usb=blocked    is a shield. Without it, the next cleanup would give Team "allowed"
+//         pc1 usb=allowed
+//         pc2 usb=allowed
+fn is_shield(census: Census, holder: Id, source: Id? = none) -> Bool {
+  own = census.entry(holder) else return false
+  tree = census.fleet.tree
 
   // Before the round ends, an heir will inherit from its group, which closes that to any lift.
-  if fleet.tree.is_computer(holder) or census.groups[holder].has_heir(own) { return false }
+  if tree.is_computer(holder) or census.groups[holder].has_heir(own) { return false }
 
   // The highest group that's open to a lift would see every override that a lower one would.
   var top = holder
-  while fleet.tree.parent(top) is some(parent)
+  while tree.parent(top) is some(parent)
       and parent != source
-      and fleet.entry(parent, setting) is none
+      and census.entry(parent) is none
       and not census.groups[parent].has_heir(own) {
     top = parent
   }
@@ -215,26 +204,15 @@ fn is_shield(fleet: Fleet, census: Census, holder: Id, setting: Str, source: Id?
         or below.overrides.any((entry, _) => entry != own and beside.overrides.has(entry))))
 }
 
-// Drops each of these ids' entries that only repeats the value that it would inherit.
-fn drop_repeats(start: Start, edit fleet: Fleet, edit census: Census, ids: [Id], setting: Str) {
-  proved require is_equivalent(start.fleet, fleet)
-  claim is_equivalent(start.fleet, fleet)
-
-  for id in ids { drop_if_repeat(start, edit fleet, edit census, id, setting) }
-}
-
-fn drop_if_repeat(start: Start, edit fleet: Fleet, edit census: Census, holder: Id, setting: Str) {
-  proved require is_equivalent(start.fleet, fleet)
-  claim is_equivalent(start.fleet, fleet)
-
-  own = fleet.entry(holder, setting) else return
-  above = fleet.inherited(holder, setting)
+// Drops the entry if it only repeats the value that its holder would inherit.
+fn Sweep.drop_if_repeat(edit self, holder: Id) {
+  own = @census.entry(holder) else return
+  above = @census.fleet.inherited(holder, @census.setting)
   if own.is_locked or above.is_locked or own.value != above.value { return }
-  if is_shield(fleet, census, holder, setting) { return }
+  if is_shield(@census, holder) { return }
 
-  fleet.clear(holder, setting)
-  census.recount(fleet, holder, setting, own)
-  prove every id: Id, name: Text { is_equivalent_at(start.fleet, fleet, id, name) } by {
-    drop_changes_no_value(old fleet, fleet, holder, setting, id, name)
+  @census.clear(holder)
+  prove every id: Id, name: Text { is_equivalent_at(@start.fleet, @census.fleet, id, name) } by {
+    drop_changes_no_value(old @census.fleet, @census.fleet, holder, @census.setting, id, name)
   }
 }
