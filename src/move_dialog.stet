@@ -7,9 +7,10 @@ import ./fleet { Fleet, same_values }
 import ./move { Conflict, drops_just_supplied, drops_safely, only_overrides, prevents }
 import ./picker { Picker }
 import ./previews
+import ./refusal { show_refusal }
 import ./tree { Id, is_moved }
 import ./warning { show_warnings }
-import ./wording { exact_text, headcount, value_text }
+import ./wording { headcount }
 
 type Keeping = kept(EntryPreview) | refused(List<Conflict>)
 
@@ -150,7 +151,7 @@ fn MoveDialog.show_plan(edit self, edit app: App, plan: Plan, warnings: [Text]) 
     } else {
       match plan.keeping {
         :kept(preview) => @row = previews.entry_table(preview, @row)
-        :refused(conflicts) => conflict_list(app.fleet.value, conflicts)
+        :refused(conflicts) => show_refusal(app.fleet.value, conflicts)
       }
     }
 
@@ -198,49 +199,5 @@ fn choice_line(title: Str, effect: Str, is_chosen: Bool) {
   ui.row(gap: 1, style: Style { bold: is_chosen }, () => {
     ui.label("{if is_chosen { "(•)" } else { "( )" }} {title}", width: :fixed(34))
     ui.text(effect, width: :fill)
-  })
-}
-
-// Returns the line that names the lock, and the one that names who it would change.
-fn conflict_lines(fleet: Fleet, conflict: Conflict) -> (Text, Text) {
-  current = fleet.effective(conflict.member, conflict.setting).value
-  (
-    "{fleet.tree.path(conflict.holder)} locks {exact_text(conflict.setting)} to {value_text(conflict.locked_value)},",
-    "but {fleet.tree.path(conflict.member)} has {value_text(current)}.",
-  )
-}
-
-fn conflicts_fit(fleet: Fleet, conflicts: [Conflict], columns: Size, rows: Size) -> Bool {
-  var used = 0
-  for conflict in conflicts {
-    (lock, member) = conflict_lines(fleet, conflict)
-    used += tui.wrap([tui.Run { text: "{lock}\n{member}" }], columns).size
-    if used > rows { return false }
-  }
-
-  true
-}
-
-// This scrolls by rows and not by conflicts, since one can be taller than the dialog.
-fn conflict_list(fleet: Fleet, conflicts: [Conflict]) {
-  ui.with_size((columns, rows) => {
-    ui.scroll_list("conflicts", conflicts.size, takes_focus: false, at => {
-      (lock, member) = conflict_lines(fleet, conflicts[at])
-      ui.text(lock, style: ui.theme().error)
-      ui.text(member)
-    })
-
-    // The list keeps its last column for a scroll bar.
-    fits = columns > 1 and conflicts_fit(fleet, conflicts, columns - 1, rows)
-    if ui.is_pressed(:down, help: if fits { "" } else { "read on" }) {
-      ui.scroll_by("conflicts", 1)
-    }
-
-    if ui.is_pressed(:up, help: if fits { "" } else { "read back" }) {
-      ui.scroll_by("conflicts", -1)
-    }
-
-    if ui.is_pressed(:home) { ui.scroll_to("conflicts", 0) }
-    if ui.is_pressed(:end) { ui.scroll_to("conflicts", conflicts.size) }
   })
 }
