@@ -2,32 +2,14 @@
 import extra/term_ui as ui
 import extra/tui { Style }
 import ./app { App, is_one_step, is_unchanged }
-import ./changes { EntryPreview, ValuePreview }
 import ./fleet { Fleet, same_values }
-import ./move { Conflict, drops_just_supplied, drops_safely, only_overrides, prevents }
+import ./move { drops_safely }
+import ./move_plan { Plan }
 import ./picker { Picker }
 import ./previews
 import ./refusal { show_refusal }
 import ./tree { Id, is_moved }
 import ./warning { show_warnings }
-import ./wording { headcount }
-
-type Keeping = kept(EntryPreview) | refused(List<Conflict>)
-
-type Plan { top: Id, destination: Id, adopting: ValuePreview, effect: Text, keeping: Keeping }
-  claim is_moved(@adopting.before.tree, @adopting.after.tree, @top, @destination)
-  claim identical(@adopting.after.entries, @adopting.before.entries)
-  claim match @keeping {
-    :kept(preview) => identical(preview.before, @adopting.before)
-      and is_moved(preview.before.tree, preview.after.tree, @top, @destination)
-      and same_values(preview.before.value, preview.after.value)
-      and only_overrides(preview.before.value, preview.after.value, @top)
-      and drops_just_supplied(preview.before.value, preview.after.value, @top, @destination)
-      and drops_safely(preview.before.value, preview.after.value, @top)
-    :refused(conflicts) => not conflicts.is_empty() and every conflict in conflicts {
-      prevents(@adopting.before.value, @top, @destination, conflict)
-    }
-  }
 
 pub type MoveDialog {
   picker: Picker,
@@ -53,30 +35,6 @@ pub fn MoveDialog.open(app: App) -> MoveDialog? {
   })
 
   if groups.is_empty() { none } else { MoveDialog { picker: Picker.new(tree, groups) } }
-}
-
-fn Plan.new(fleet: Frozen<Fleet>, top: Id, destination: Id) -> Plan {
-  claim if succeeds {
-    identical(result.adopting.before, fleet)
-      and result.top == top
-      and result.destination == destination
-  }
-
-  adopting = ValuePreview.new(fleet, move.adopting(fleet.value, top, destination))
-  changes = adopting.rows
-  affected = headcount(fleet.tree, Set.of(changes.map(change => change.id)).keys())
-  effect = if changes.is_empty() {
-    "No value changes."
-  } else {
-    "{changes.size.with_noun("value changes", "values change")}, on {affected}."
-  }
-
-  keeping: Keeping = match move.keeping(fleet.value, top, destination) {
-    :kept(moved) => :kept(EntryPreview.new(fleet, moved))
-    :refused(conflicts) => :refused(conflicts)
-  }
-
-  Plan { top, destination, adopting, effect, keeping }
 }
 
 // Returns true when it's time to close.
@@ -142,7 +100,7 @@ fn MoveDialog.show_plan(edit self, edit app: App, plan: Plan, warnings: [Text]) 
   name = plan.adopting.before.tree.name(plan.top)
   ui.dialog("move", "Move {name}", width: :fill, height: :fill, () => {
     ui.text("Into {app.fleet.tree.path(plan.destination)}")
-    choice_line("a  Adopt the new surroundings", plan.effect, not @keeps_behavior)
+    choice_line("a  Adopt the new surroundings", plan.adopting_effect, not @keeps_behavior)
     choice_line("k  Keep the current behavior", plan.keeping.effect(), @keeps_behavior)
     ui.separator()
     shows_keeping = @keeps_behavior
@@ -173,26 +131,6 @@ fn MoveDialog.show_plan(edit self, edit app: App, plan: Plan, warnings: [Text]) 
   })
 
   is_done
-}
-
-// Returns the fleet after the move, or none if it's refused.
-fn Plan.outcome(self, keeps_behavior: Bool) -> Frozen<Fleet>? {
-  if not keeps_behavior { return @adopting.after }
-  if @keeping is :kept(preview) { preview.after } else { none }
-}
-
-fn Keeping.effect(self) -> Text {
-  match self {
-    :kept(preview) => {
-      dropped = preview.rows.count(change => change.after is none)
-      taken = (preview.rows.size - dropped).with_noun("override", "overrides")
-      if dropped == 0 { return "Takes {taken}. No value changes." }
-
-      // At 80 columns, the two sentences don't fit on one line.
-      "Takes {taken} and drops {dropped.with_commas()}.\nNo value changes."
-    }
-    :refused(conflicts) => "Refused, because of {conflicts.size.with_noun("lock", "locks")}."
-  }
 }
 
 fn choice_line(title: Str, effect: Str, is_chosen: Bool) {
