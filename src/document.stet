@@ -1,6 +1,7 @@
 // The JSON that a fleet is saved as. It lists everything by path, so that it compares well between
 // versions and a script can write it from an inventory.
 import json { Json }
+import ./escapes { first_unpaired_escape }
 import ./fleet { Entry, Fleet, spelling_key }
 import ./tree { Id, Kind, Problem, root }
 import ./wording { exact_text }
@@ -92,24 +93,6 @@ pub fn decode(bytes: [u8]) -> Fleet {
   fleet
 }
 
-const escape_size = `\ud83d`.size
-
-// Returns the first escape that's half of a surrogate pair without the other half, as it's written.
-fn first_unpaired_escape(bytes: [u8]) -> Text? {
-  var rest = bytes
-  loop {
-    rest = rest[try rest.find('\\')..]
-    escape = rest.first_items(escape_size)
-    is_half = json.has_lone_surrogate(escape)
-    if is_half and json.has_lone_surrogate(rest.first_items(2 * escape_size)) {
-      return escape.utf8_lossy()
-    }
-
-    // This passes over a whole pair, or else the escaped character, which may be a backslash.
-    rest = try rest.slice(if is_half { 2 * escape_size } else { 2 }, rest.size)
-  }
-}
-
 // Says that every setting has a name, and is spelled the same way wherever it's used.
 spec fn has_clear_settings(fleet: Fleet) -> Bool {
   every id: Id, setting: Text, other_id: Id, other: Text {
@@ -170,7 +153,6 @@ fn from_document(document: Document) -> Fleet {
       node.path.cut_last('/') else fail invalid(node, "There's already a top group.")
     parent = ids.get(above) else fail invalid(node, "Its group isn't listed.")
     prove node.path.bytes == fleet.tree.path_of(parent) + ['/'] + name.bytes
-    spec before = fleet
     id = add_node(edit fleet, parent, name, node)
     ids[node.path] = id
     prove every known in nodes[..at] {
