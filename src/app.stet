@@ -1,7 +1,7 @@
 // The state of a session, and what each command does to it. This module doesn't draw anything.
 part proofs/app
 
-import ./fleet { Entry, Fleet, is_edit_of, is_without, locks, resolved }
+import ./fleet { Entry, Fleet, SettingProblem, is_edit_of, is_without, locks, resolved }
 import ./tree { Id, Kind, is_added, is_renamed, root }
 import ./wording { entry_text }
 
@@ -287,7 +287,7 @@ pub fn App.toggle_lock(edit self, setting: Str) {
     })
   }
 
-  if @fleet.tree.is_computer(@selected) { return @refuse("Only a group can lock a setting.") }
+  if @fleet.tree.is_computer(@selected) { return @refuse(SettingProblem.computer_lock.message) }
   found = @fleet.effective(@selected, setting)
   @put(setting, Entry { value: found.value, is_locked: not found.is_locked })
 }

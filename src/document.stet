@@ -2,7 +2,8 @@
 // versions and a script can write it from an inventory.
 import json { Json }
 import ./escapes { first_unpaired_escape }
-import ./fleet { Entry, Fleet, spelling_key }
+import ./fleet { Entry, Fleet, SettingProblem }
+import ./spelling { spelling_key }
 import ./tree { Id, Kind, Problem, root }
 import ./wording { exact_text }
 
@@ -113,7 +114,7 @@ fn check_settings(fleet: Fleet) {
     }
 
     if setting.is_empty() {
-      fail Invalid { reason: "{first_use(fleet, setting)}: A setting needs a name." }
+      fail Invalid { reason: "{first_use(fleet, setting)}: {SettingProblem.no_name.message}" }
     }
 
     key = spelling_key(setting)
@@ -228,7 +229,7 @@ fn put_entries(edit fleet: Fleet, id: Id, node: SavedNode) {
 
     invariant every name: Text { _rest.has(name) or fleet.entry(id, name) == node.entry(name) }
 
-    if node.kind is :computer { fail invalid(node, "Only a group can lock a setting.") }
+    if node.kind is :computer { fail invalid(node, SettingProblem.computer_lock.message) }
     if node.settings.has(setting) {
       fail invalid(node, "{setting} is in both settings and locks.")
     }

@@ -1,7 +1,6 @@
 // The settings on a tree, and how they're inherited.
 part proofs/fleet
 
-import unicode
 import ./tree { Id, Kind, Problem, Tree, is_added, is_moved, is_removed, is_renamed, root }
 
 // What one group or computer says about a setting. A value of none means "not set", and overrides
@@ -17,6 +16,12 @@ pub type Fleet { pub readonly tree: Tree, pub readonly entries: Map<Id, Map<Text
   claim every id, own in @entries {
     every _, entry in own { not (entry.is_locked and @tree.is_computer(id)) }
   }
+
+// Why a setting is refused, whether it's typed or in a file.
+pub table SettingProblem | message: Str {
+  no_name                | "A setting needs a name."
+  computer_lock          | "Only a group can lock a setting."
+}
 
 pub fn Fleet.new(root_name: Str) -> Fleet { Fleet { tree: Tree.new(root_name) } }
 
@@ -41,10 +46,6 @@ pub fn Fleet.settings(self) -> List<Text> {
 
   names.keys().sorted()
 }
-
-// Two names spell the same setting if they have the same key, which ignores case and how an accent
-// is stored. The brackets keep a space at either end, which makes another setting.
-pub fn spelling_key(setting: Str) -> Text { unicode.name_key("[{setting}]") }
 
 // The rule of inheritance. The lemmas at the end of this file say what it means for a whole tree.
 pub spec fn resolved(fleet: Fleet, id: Id, setting: Str) -> Effective {

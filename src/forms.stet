@@ -3,7 +3,8 @@
 import unicode
 import extra/term_ui as ui
 import ./app { App }
-import ./fleet { spelling_key }
+import ./fleet { SettingProblem }
+import ./spelling { usual_spelling }
 import ./tree { Kind }
 import ./wording { headcount }
 
@@ -53,14 +54,6 @@ pub fn name_dialog(edit app: App, edit form: NameForm) -> Bool {
   is_done
 }
 
-// Returns the setting's name as the fleet already spells it, so that "Proxy" can't slip past a
-// lock on "proxy".
-fn usual_spelling(app: App, typed: Str) -> Text {
-  name = unicode.trim(typed)
-  if app.settings.any(known => known == name) { return name }
-  app.settings.first_where(known => spelling_key(known) == spelling_key(name)) else name
-}
-
 pub fn setting_dialog(edit app: App, edit form: SettingForm) -> Bool {
   var is_done = false
   ui.dialog(
@@ -73,9 +66,14 @@ pub fn setting_dialog(edit app: App, edit form: SettingForm) -> Bool {
       }
 
       if ui.text_input("value", edit form.value, placeholder: "value") {
-        setting = if form.is_new { usual_spelling(app, form.setting) } else { form.setting }
+        setting = if form.is_new {
+          usual_spelling(app.settings, form.setting)
+        } else {
+          form.setting
+        }
+
         problem: Text? = if setting.is_empty() {
-          "A setting needs a name."
+          SettingProblem.no_name.message
         } else {
           app.lock_refusal(setting)
         }
