@@ -3,8 +3,9 @@
 import ./fleet { Effective, Entry, Fleet, resolved }
 import ./tree { Id }
 
-pub data ValueChange { id: Id, setting: Text, before: Effective, after: Effective }
-pub data EntryChange { id: Id, setting: Text, before: Entry?, after: Entry? }
+pub data Change<T> { id: Id, setting: Text, before: T, after: T }
+pub type ValueChange = Change<Effective>
+pub type EntryChange = Change<Entry?>
 
 // A preview holds its rows together with the two fleets that they were taken from.
 pub type ValuePreview {

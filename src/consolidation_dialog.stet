@@ -4,6 +4,7 @@ import extra/tui { Style }
 import ./app { App, is_one_step, is_unchanged }
 import ./changes { EntryPreview }
 import ./consolidation { is_harmless }
+import ./details { show_details }
 import ./fleet { Fleet }
 import ./previews
 import ./proposal { Proposal, any_ticks_are_harmless }
@@ -155,6 +156,6 @@ fn summary_table(proposal: Proposal, selected: Size) -> Size {
 
   row = rows[chosen]
   gains = row.new_overrides.with_noun("computer", "computers")
-  previews.details("{exact_text(row.setting)}: {gains} would gain an override in {path}.")
+  show_details("{exact_text(row.setting)}: {gains} would gain an override in {path}.")
   chosen
 }

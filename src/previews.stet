@@ -1,9 +1,10 @@
-// Tables of what a command would change. A cell may be cut short, so the selected row is spelled
-// out below.
+// Tables of what a command would change. Each returns its selected row.
 import extra/term_ui as ui
 import extra/tui { Style }
-import ./changes { EntryPreview, ValuePreview }
+import ./changes { Change, EntryPreview, ValuePreview }
+import ./details { show_details }
 import ./fleet { Entry }
+import ./tree { Tree }
 import ./wording { entry_text, exact_text, sourced_text, value_text }
 
 const columns = [
@@ -13,50 +14,49 @@ const columns = [
   ui.TableColumn { title: "After" },
 ]
 
-const max_detail_rows = 6
-
-// Shows the whole text, however long it is. Up and Down belong to the table, so Left and Right
-// scroll this.
-pub fn details(text: Str) {
-  ui.separator()
-
-  // Each new text starts at its top.
-  ui.component(text, () => {
-    ui.scroll("details", takes_focus: false, height: :at_most(max_detail_rows), () => ui.text(text))
-    if ui.is_pressed(:left) { ui.scroll_by("details", -1) }
-    if ui.is_pressed(:right, help: "read on") { ui.scroll_by("details", 1) }
+fn change_table<T>(
+  name: Str,
+  tree: Tree,
+  changes: [Change<T>],
+  selected: Size,
+  now_cell: fn(T),
+  after_cell: fn(T),
+) -> Size {
+  ui.table_list(name, columns, changes.size, selected, takes_focus: false, (at, column) => {
+    change = changes[at]
+    match column {
+      0 => ui.label(tree.name(change.id), style: Style { bold: not tree.is_computer(change.id) })
+      1 => ui.label(exact_text(change.setting))
+      2 => now_cell(change.before)
+      else => after_cell(change.after)
+    }
   })
 }
 
-// Returns the selected row.
+fn spell_out(path: Str, setting: Str, now: Str, after: Str) {
+  show_details("{path}: {exact_text(setting)} goes from {now} to {after}.")
+}
+
 pub fn value_table(preview: ValuePreview, selected: Size) -> Size {
   before = preview.before.value
   after = preview.after.value
-  changes = preview.rows
-  row = ui.table_list(
+  row = change_table(
     "values",
-    columns,
-    changes.size,
+    after.tree,
+    preview.rows,
     selected,
-    takes_focus: false,
-    (at, column) => {
-      change = changes[at]
-      match column {
-        0 => ui.label(after.tree.name(change.id), style: Style {
-          bold: not after.tree.is_computer(change.id),
-        })
-        1 => ui.label(exact_text(change.setting))
-        2 => ui.label(value_text(change.before.value))
-        else => ui.label(value_text(change.after.value), style: Style {
-          color: if change.after.is_locked { :yellow } else { :cyan },
-        })
-      }
-    },
+    now_cell: found => ui.label(value_text(found.value)),
+    after_cell: found => ui.label(value_text(found.value), style: Style {
+      color: if found.is_locked { :yellow } else { :cyan },
+    }),
   )
 
-  if changes.get(row) is some(change) {
-    details(
-      "{before.tree.path(change.id)}: {exact_text(change.setting)} goes from {sourced_text(before, change.id, change.before)} to {sourced_text(after, change.id, change.after)}."
+  if preview.rows.get(row) is some(change) {
+    spell_out(
+      before.tree.path(change.id),
+      change.setting,
+      sourced_text(before, change.id, change.before),
+      sourced_text(after, change.id, change.after),
     )
   }
 
@@ -67,36 +67,23 @@ fn own_text(entry: Entry?) -> Text {
   if entry is some(own) { entry_text(own) } else { "(inherited)" }
 }
 
-// Returns the selected row.
+fn entry_cell(entry: Entry?, style: Style) {
+  ui.label(own_text(entry), style: if entry is none { Style { dim: true } } else { style })
+}
+
 pub fn entry_table(preview: EntryPreview, selected: Size) -> Size {
-  after = preview.after.value
-  changes = preview.rows
-  row = ui.table_list(
+  tree = preview.after.tree
+  row = change_table(
     "entries",
-    columns,
-    changes.size,
+    tree,
+    preview.rows,
     selected,
-    takes_focus: false,
-    (at, column) => {
-      change = changes[at]
-      match column {
-        0 => ui.label(after.tree.name(change.id), style: Style {
-          bold: not after.tree.is_computer(change.id),
-        })
-        1 => ui.label(exact_text(change.setting))
-        2 => ui.label(own_text(change.before), style: Style { dim: change.before is none })
-        else => ui.label(
-          own_text(change.after),
-          style: if change.after is none { Style { dim: true } } else { Style { color: :green } },
-        )
-      }
-    },
+    now_cell: entry => entry_cell(entry, Style {}),
+    after_cell: entry => entry_cell(entry, Style { color: :green }),
   )
 
-  if changes.get(row) is some(change) {
-    details(
-      "{after.tree.path(change.id)}: {exact_text(change.setting)} goes from {own_text(change.before)} to {own_text(change.after)}."
-    )
+  if preview.rows.get(row) is some(change) {
+    spell_out(tree.path(change.id), change.setting, own_text(change.before), own_text(change.after))
   }
 
   row

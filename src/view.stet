@@ -4,11 +4,11 @@ import extra/tui { Style }
 import ./app { App, Notice, is_unchanged }
 import ./cleanup_dialog { CleanupDialog }
 import ./consolidation_dialog { ConsolidationDialog }
+import ./details { show_details }
 import ./fleet { Fleet }
 import ./forms { NameForm, SettingForm }
 import ./move_dialog { MoveDialog }
 import ./picker { Picker }
-import ./previews
 import ./tree { Id, Problem, root }
 import ./warning { show_warnings }
 import ./wording { exact_text, explanation, place_text, source_text, value_text }
@@ -225,7 +225,7 @@ fn settings_panel(edit app: App, edit dialog: Dialog?) {
     )
     if ui.is_pressed(:tab, help: "tree") { ui.focus("tree") }
     setting = app.selected_setting() else return
-    previews.details(explanation(app.fleet.value, app.selected, setting))
+    show_details(explanation(app.fleet.value, app.selected, setting))
     if dialog is none { setting_keys(edit app, edit dialog, setting) }
   })
 }
