@@ -38,9 +38,10 @@ pub fn EntryPreview.new(before: Frozen<Fleet>, take after: Fleet) -> EntryPrevie
 
 // Says that the list has every value that differs, and no others.
 pub spec fn lists_values(changes: [ValueChange], before: Fleet, after: Fleet) -> Bool {
-  (every change in changes { is_real(change, before, after) }) and every id: Id, setting: Text {
-    if after.tree.has(id) { is_accounted_for(changes, before, after, id, setting) }
-  }
+  (every change in changes { is_real_value(change, before, after) })
+    and every id: Id, setting: Text {
+      if after.tree.has(id) { is_value_accounted_for(changes, before, after, id, setting) }
+    }
 }
 
 // Says that the list has every entry that differs, and no others.
@@ -51,14 +52,14 @@ pub spec fn lists_entries(changes: [EntryChange], before: Fleet, after: Fleet) -
     }
 }
 
-pub spec fn is_real(change: ValueChange, before: Fleet, after: Fleet) -> Bool {
+pub spec fn is_real_value(change: ValueChange, before: Fleet, after: Fleet) -> Bool {
   change.before == resolved(before, change.id, change.setting)
     and change.after == resolved(after, change.id, change.setting)
     and change.before.value != change.after.value
 }
 
 // Says that if the value differs, it's in the list.
-pub spec fn is_accounted_for(
+pub spec fn is_value_accounted_for(
   changes: [ValueChange],
   before: Fleet,
   after: Fleet,
@@ -75,6 +76,7 @@ pub spec fn is_real_entry(change: EntryChange, before: Fleet, after: Fleet) -> B
     and change.before != change.after
 }
 
+// Says that if the entry differs, it's in the list.
 pub spec fn is_entry_accounted_for(
   changes: [EntryChange],
   before: Fleet,
@@ -107,7 +109,9 @@ fn value_changes(before: Fleet, after: Fleet) -> List<ValueChange> {
   var changes = List<ValueChange>()
   for at, id in ids {
     invariant every done in ids[..at] {
-      every setting in settings { is_accounted_for(changes, before, after, done, setting) }
+      every setting in settings {
+        is_value_accounted_for(changes, before, after, done, setting)
+      }
     }
 
     changes.append(value_changes_at(before, after, id, settings))
@@ -117,8 +121,8 @@ fn value_changes(before: Fleet, after: Fleet) -> List<ValueChange> {
 }
 
 fn value_changes_at(before: Fleet, after: Fleet, id: Id, settings: [Text]) -> List<ValueChange> {
-  claim every change in result { is_real(change, before, after) }
-  claim every setting in settings { is_accounted_for(result, before, after, id, setting) }
+  claim every change in result { is_real_value(change, before, after) }
+  claim every setting in settings { is_value_accounted_for(result, before, after, id, setting) }
 
   var changes = List<ValueChange>()
   for setting in settings {

@@ -22,6 +22,14 @@ type Dialog =
   | cleanup(CleanupDialog)
   | consolidation(ConsolidationDialog)
 
+// A large dialog would cover the warnings, so it shows them itself.
+fn Dialog.shows_warnings(self) -> Bool {
+  match self {
+    :find(_) | :move(_) | :cleanup(_) | :consolidation(_) => true
+    :name(_) | :setting(_) | :removal => false
+  }
+}
+
 pub type Screen { pub readonly app: App, dialog: Dialog? = none }
   // A preview is never out of date.
   claim is_current(@dialog, @app.fleet)
@@ -74,11 +82,7 @@ pub fn show(edit screen: Screen, warnings: [Text] = []) {
   status_line(screen.app)
   ui.key_help()
 
-  // These dialogs would cover the warnings, so they show them instead.
-  if screen.dialog is not some(:find(_) | :move(_) | :cleanup(_) | :consolidation(_)) {
-    show_warnings(warnings)
-  }
-
+  if not (screen.dialog is some(open) and open.shows_warnings()) { show_warnings(warnings) }
   if edit screen.dialog is some(dialog) and show_dialog(edit screen.app, edit dialog, warnings) {
     screen.dialog = none
   }
