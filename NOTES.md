@@ -95,7 +95,7 @@ These are the ones that neither SPEC.md nor README.md gives.
 
 ### The export
 - It's UTF-8, and a computer that no setting applies to gets one blank row.
-- Inside a cell, the text that's marked as a formula is that after a comma, a semicolon, a tab or a
-  line break. If anything was marked, the notice says so and names `--exact`.
+- A formula is marked at the start of a cell, and after a comma, a semicolon, a tab or a line break.
+  If anything was marked, the notice says so and names `--exact`.
 - `x` is refused if the tree's file can't be read. An export onto that file is refused even through
   a link, or while the file is missing.
